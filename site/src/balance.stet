@@ -1,0 +1,173 @@
+// Where a shape can balance, worked out from how high its center of weight is at each tilt.
+// The heights are whole numbers, so no rounding can get between the claims and the code.
+
+// A tilt is counted in steps of half a degree, clockwise from upright.
+pub const steps_in_turn = 720
+
+pub type Heights = List<Int> where it.size == steps_in_turn
+
+pub type Kind = stable | unstable
+
+// The center of weight is level from step `first` to step `last`, which are nearly always the same
+// step. `first` is negative if that stretch begins to the left of upright and ends to the right.
+pub data Balance { kind: Kind, first: Int, last: Int }
+  where 0 <= last < steps_in_turn and last - steps_in_turn < first <= last
+
+// Two level steps only mean that the point lies between them. Any more make a stretch along which
+// the shape rolls freely, and its balance points aren't separate.
+pub fn Balance.is_separate(self) -> Bool {
+  claim result == (@last == @first or @last == @first + 1)
+
+  @last - @first <= 1
+}
+
+fn height(heights: Heights, step: Int) -> Int { heights[step.floor_mod(steps_in_turn)] }
+
+spec fn is_level(heights: Heights, first: Int, last: Int) -> Bool {
+  every step in first..=last { height(heights, step) == height(heights, last) }
+}
+
+// Tilting away from the point, in either direction, raises the center of weight.
+spec fn is_valley(heights: Heights, point: Balance) -> Bool {
+  is_level(heights, point.first, point.last)
+    and height(heights, point.first - 1) > height(heights, point.first)
+    and height(heights, point.last + 1) > height(heights, point.last)
+}
+
+// Tilting away from the point, in either direction, lowers the center of weight.
+spec fn is_hilltop(heights: Heights, point: Balance) -> Bool {
+  is_level(heights, point.first, point.last)
+    and height(heights, point.first - 1) < height(heights, point.first)
+    and height(heights, point.last + 1) < height(heights, point.last)
+}
+
+spec fn is_true_point(heights: Heights, point: Balance) -> Bool {
+  if point.kind == :stable { is_valley(heights, point) } else { is_hilltop(heights, point) }
+}
+
+// Whether `points` has every valley and hilltop that ends before the step `end`.
+spec fn misses_none(heights: Heights, points: [Balance], end: Int) -> Bool {
+  every point: Balance {
+    if point.last < end and is_true_point(heights, point) { points.has(point) }
+  }
+}
+
+// The heights all the way round, and the balance points among them.
+pub type Landscape { pub readonly heights: Heights, pub readonly points: List<Balance> }
+  // The points are the valleys and the hilltops, in order round the rim.
+  claim every point in @points { is_true_point(@heights, point) }
+  claim misses_none(@heights, @points, steps_in_turn)
+  claim every i in 1..@points.size { @points[i - 1].last < @points[i].first }
+  // Stable and unstable points alternate, from the last back to the first too.
+  claim every i in 1..@points.size { @points[i - 1].kind != @points[i].kind }
+  claim if @points.size > 0 { @points[@points.size - 1].kind != @points[0].kind }
+  // They're equal in number.
+  claim @points.count(it => it.kind == :stable) == @points.count(it => it.kind == :unstable)
+
+pub fn Landscape.new(take heights: Heights) -> Landscape {
+  claim result.heights == heights
+
+  // The walk starts at upright, so it has to know which way the last slope before that ran.
+  slope = last_slope(heights) else return Landscape { heights, points: [] }
+  var was_rising = height(heights, slope + 1) > height(heights, slope)
+  var first = slope + 1 - steps_in_turn
+  var points = List<Balance>()
+  spec began_rising = was_rising
+  for step in 0..steps_in_turn {
+    // The ground has been level since `first`, where the latest slope ended.
+    invariant slope - steps_in_turn < first <= step and is_level(heights, first, step)
+    invariant if step > slope { first == slope + 1 }
+    invariant height(heights, first - 1) != height(heights, first)
+    invariant was_rising == (height(heights, first - 1) < height(heights, first))
+
+    // The points so far are right.
+    invariant every point in points { is_true_point(heights, point) and point.last < first }
+    invariant misses_none(heights, points, step)
+    invariant every i in 1..points.size { points[i - 1].last < points[i].first }
+
+    // Each point turned the slope round.
+    invariant every i in 1..points.size { points[i - 1].kind != points[i].kind }
+    invariant if points.is_empty() {
+      was_rising == began_rising
+    } else {
+      (points[0].kind == :stable) != began_rising
+        and (points[points.size - 1].kind == :stable) == was_rising
+    }
+
+    invariant points.count(it => it.kind == :stable) - points.count(it => it.kind == :unstable)
+      == (if was_rising { 1 } else { 0 }) - (if began_rising { 1 } else { 0 })
+
+    (here, next) = (height(heights, step), height(heights, step + 1))
+    if next == here { continue }
+
+    prove every point: Balance {
+      if point.last == step and is_true_point(heights, point) { point.first == first }
+    } by {
+      begins_with_level_ground(heights, point, first)
+    }
+
+    is_rising = next > here
+    if is_rising != was_rising {
+      points.push(Balance { kind: if is_rising { :stable } else { :unstable }, first, last: step })
+    }
+
+    was_rising = is_rising
+    first = step + 1
+  }
+
+  Landscape { heights, points }
+}
+
+proof fn begins_with_level_ground(heights: Heights, point: Balance, first: Int) {
+  require -steps_in_turn < first <= point.last
+  require is_true_point(heights, point) and is_level(heights, first, point.last)
+  require height(heights, first - 1) != height(heights, first)
+  claim point.first == first
+
+  if point.first < first { is_level_at(heights, point.first, point.last, first - 1) }
+  if point.first > first { is_level_at(heights, first, point.last, point.first - 1) }
+}
+
+proof fn is_level_at(heights: Heights, first: Int, last: Int, step: Int) {
+  require is_level(heights, first, last) and first <= step <= last
+  claim height(heights, step) == height(heights, last)
+}
+
+// The last step of the turn after which the height changes. A wheel has none.
+fn last_slope(heights: Heights) -> Int? {
+  claim if result is some(slope) {
+    0 <= slope < steps_in_turn
+      and height(heights, slope) != height(heights, slope + 1)
+      and is_level(heights, slope + 1, steps_in_turn)
+      and is_level(heights, slope + 1 - steps_in_turn, 0)
+  } else {
+    is_level(heights, 0, steps_in_turn)
+  }
+
+  for step in reverse 0..steps_in_turn {
+    invariant is_level(heights, step, steps_in_turn)
+
+    if height(heights, step + 1) != height(heights, step) { return step }
+  }
+
+  none
+}
+
+pub fn Landscape.height(self, step: Int) -> Int { height(@heights, step) }
+
+// The points that get a mark on the rim.
+pub fn Landscape.marks(self) -> List<Balance> {
+  // A resting mark appears only where a small tilt either way raises the center of weight.
+  claim every mark in result {
+    if mark.kind == :stable { is_valley(@heights, mark) and mark.last - mark.first <= 1 }
+  }
+
+  // Every separate point is marked, so the marks too alternate if all the points are separate.
+  claim every point in @points {
+    if point.last - point.first <= 1 { result.has(point) }
+  }
+
+  claim if @points.all(it => it.is_separate()) { result == @points }
+
+  @points.filter(it => it.is_separate())
+}
