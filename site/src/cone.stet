@@ -1,0 +1,115 @@
+// Everything that follows from a design: the outline, the center of weight and the marks.
+import math { tau }
+import ./balance { Balance, Kind, Landscape, steps_in_turn }
+import ./design { Design }
+import ./outline { Outline }
+import ./polygon { Polygon }
+import ./vector { Vector, wrapped }
+
+// The shell is a light foam, so an ordinary one weighs about 30 grams.
+const shell_grams_per_square_mm = 0.0022
+const wall_thickness = 3.0
+
+// The landscape's heights are in these units, which are fine enough that ties are very rare.
+const units_per_mm = 1.0e9
+
+pub const step_radians = tau / F64(steps_in_turn)
+
+// A balance point, and the place on the rim that's then straight below the center of weight.
+pub data Mark { kind: Kind, tilt: F64, position: Vector }
+
+pub type Cone {
+  pub readonly design: Design,
+  pub readonly outline: Outline,
+  pub readonly polygon: Polygon,
+  pub readonly weight: Vector,
+  pub readonly center: Vector,
+  // The square of the radius of gyration, which says how hard the cone is to spin.
+  pub readonly gyration: F64,
+  pub readonly landscape: Landscape,
+  // These run from the furthest tilt on the left to the furthest on the right.
+  pub readonly marks: List<Mark>,
+}
+
+pub fn Cone.new(design: Design) -> Cone {
+  outline = Outline(design)
+  polygon = Polygon(outline.curves())
+  weight = place_weight(design, polygon)
+  (center, gyration) = weigh(design, polygon, weight)
+  landscape = survey(outline, center)
+  marks = landscape.marks().map(point => {
+    tilt = tilt_of(point)
+    Mark { kind: point.kind, tilt, position: polygon.exit(center, Vector.down(tilt)) }
+  })
+
+  Cone {
+    design,
+    outline,
+    polygon,
+    weight,
+    center,
+    gyration,
+    landscape,
+    marks: marks.sorted_by(it => it.tilt),
+  }
+}
+
+// The weight gets as near as it can to where it was put, either straight from the hub, or along
+// the cone's axis and then sideways. The first way reaches into lobes, and the second up the body.
+fn place_weight(design: Design, polygon: Polygon) -> Vector {
+  wish = Vector { x: F64(design.weight_x), y: F64(design.weight_y) }
+  room = design.weight_radius() + wall_thickness
+  straight = slide(polygon, room, Vector {}, wish)
+  on_axis = slide(polygon, room, Vector {}, Vector { y: wish.y })
+  sideways = slide(polygon, room, on_axis, Vector { x: wish.x, y: on_axis.y })
+  if (straight - wish).length() <= (sideways - wish).length() { straight } else { sideways }
+}
+
+// Moves from a place that has enough room toward `goal`, and stops at the wall.
+fn slide(polygon: Polygon, room: F64, from: Vector, goal: Vector) -> Vector {
+  if polygon.depth(goal) >= room { return goal }
+  var inside = from, outside = goal
+  for _ in 0..12 {
+    middle = (inside + outside) / 2.0
+    if polygon.depth(middle) >= room { inside = middle } else { outside = middle }
+  }
+
+  inside
+}
+
+// The center of weight and the gyration of the shell and the weight together.
+fn weigh(design: Design, polygon: Polygon, weight: Vector) -> (Vector, F64) {
+  sheet = polygon.sheet()
+  (shell_grams, grams) = (sheet.area * shell_grams_per_square_mm, F64(design.grams))
+  center = (sheet.middle * shell_grams + weight * grams) / (shell_grams + grams)
+  about_hub = sheet.spread * shell_grams_per_square_mm
+    + grams * (weight.dot(weight) + design.weight_radius().powi(2) / 2.0)
+  (center, about_hub / (shell_grams + grams) - center.dot(center))
+}
+
+fn survey(outline: Outline, center: Vector) -> Landscape {
+  Landscape(List.filled_by(steps_in_turn, step => {
+    down = Vector.down(wrapped(F64(step) * step_radians))
+    ((outline.reach(down) - center.dot(down)) * units_per_mm).round().to_int_clamped()
+  }))
+}
+
+fn tilt_of(point: Balance) -> F64 { wrapped(F64(point.first + point.last) / 2.0 * step_radians) }
+
+pub fn Cone.rests(self) -> List<Mark> { @marks.filter(it => it.kind == :stable) }
+
+// How high the center of weight is at a tilt, and how fast that grows, in millimeters a radian.
+pub data Lift { height: F64, slope: F64 }
+
+// This reads the same heights that the marks came from, so a cone can only stop where they say.
+pub fn Cone.lift(self, tilt: F64) -> Lift {
+  steps = wrapped(tilt) / step_radians
+  step = steps.floor().to_int() else panic("a tilt is always a finite number")
+  here = F64(@landscape.height(step)) / units_per_mm
+  rise = F64(@landscape.height(step + 1)) / units_per_mm - here
+  Lift { height: here + rise * (steps - F64(step)), slope: rise / step_radians }
+}
+
+pub fn Cone.hub_height(self, tilt: F64) -> F64 {
+  @lift(tilt).height + @center.dot(Vector.down(tilt))
+}

@@ -1,0 +1,91 @@
+import math { pi }
+
+fn degrees(marks: [Mark]) -> List<F64> { marks.map(it => it.tilt.to_degrees().round_to(2)) }
+
+test "a low weight leaves one way to rest, and one to tip" {
+  cone = Cone(Design {})
+  expect degrees(cone.marks) == [-180.0, 0.0]
+  expect cone.marks.map(it => it.kind) == [:unstable, :stable]
+  expect (cone.marks[0].position - Vector { y: -150.0 }).length() < 0.01
+  expect (cone.marks[1].position - Vector { y: 60.0 }).length() < 0.01
+}
+
+// By hand, the base is 5,655 mm² with its middle 25.5 mm below the hub, the body 8,488 mm² at
+// 55.6 above, and the cap 147 mm² at 144.8 above. That's 31.4 g, at 24.4 mm above the hub.
+test "the center of weight lies between the shell's and the weight's, in proportion" {
+  cone = Cone(Design { grams: 100, weight_x: 20, weight_y: 30 })
+  expect cone.center.x.is_near(20.0 * 100.0 / 131.4, 0.05)
+  expect cone.center.y.is_near((30.0 * 100.0 - 24.4 * 31.4) / 131.4, 0.05)
+}
+
+test "on a half circle, a cone leans until its center of weight is under the hub" {
+  cone = Cone(Design { weight_x: 20, weight_y: 30 })
+  lean = cone.center.x.atan2(cone.center.y)
+  expect lean > 0.5 and cone.rests().any(it => it.tilt.is_near(lean, step_radians / 2.0))
+}
+
+// A side lies on the brim and the cap, 49 mm across and 143 up, which is 19° past level.
+test "a high weight makes a cone lie on either side, and tip at upright" {
+  cone = Cone(Design { weight_y: -60 })
+  expect degrees(cone.marks) == [-180.0, -109.0, 0.0, 109.0]
+  expect degrees(cone.rests()) == [-109.0, 109.0]
+}
+
+test "a cone stands on the two lobes beside a dent" {
+  cone = Cone(Design { reaches: [60, 84, 40, 84, 60], weight_y: 0 })
+  expect degrees(cone.rests()).has(0.0)
+  expect cone.hub_height(0.0) > 84.0 * (pi / 4.0).cos()
+}
+
+test "the weight always stays inside the shell" (design: Design) {
+  cone = Cone(design)
+  expect cone.polygon.contains(cone.weight)
+  for curve in cone.outline.curves() {
+    for i in 0..50 {
+      expect (curve.at(F64(i) / 50.0) - cone.weight).length() > design.weight_radius()
+    }
+  }
+}
+
+test "a weight that's pulled through the side of the body slides up the wall" {
+  weight = Cone(Design { weight_x: 100, weight_y: -70 }).weight
+  expect weight.x > 5.0 and weight.y < -35.0
+}
+
+// Turns many points of the outline, and looks for the lowest.
+fn plain_height(cone: Cone, tilt: F64) -> F64 {
+  var lowest = 0.0
+  for curve in cone.outline.curves() {
+    for i in 0..=300 {
+      lowest = max(lowest, (curve.at(F64(i) / 300.0) - cone.center).turned(tilt).y)
+    }
+  }
+
+  lowest
+}
+
+test "tilting from a mark raises the center of weight, or from a tipping point lowers it" (
+  design: Design,
+) {
+  cone = Cone(design)
+  for mark in cone.marks {
+    height = plain_height(cone, mark.tilt)
+    expect cone.lift(mark.tilt).height.is_near(height, 0.001)
+    for tilt in [mark.tilt - step_radians, mark.tilt + step_radians] {
+      rise = plain_height(cone, tilt) - height
+
+      // The plain height can be out by a thousandth of a millimeter.
+      expect if mark.kind == :stable { rise > -0.001 } else { rise < 0.001 }
+    }
+  }
+}
+
+test "marks alternate round the rim, and lie on it" (design: Design) {
+  cone = Cone(design)
+  expect cone.marks.size >= 2 and cone.rests().size * 2 == cone.marks.size
+  for i, mark in cone.marks {
+    expect mark.kind != cone.marks[(i + 1) % cone.marks.size].kind
+    expect cone.polygon.depth(mark.position).abs() < 0.001
+    expect (mark.position - cone.center).turned(mark.tilt).x.abs() < 0.001
+  }
+}
