@@ -1,0 +1,67 @@
+// How a cone rolls on level ground.
+import ./cone { Cone, Lift, step_radians }
+import ./vector { wrapped }
+
+// In millimeters a second squared. It's about half the real thing, which gives time to watch.
+pub const gravity = 4500.0
+
+// The longest step of time, in seconds, for which the motion stays accurate.
+pub const tick = 1.0 / 240.0
+
+const drag = 1.1
+const fastest_spin = 18.0
+
+// The tilt is in radians, and the spin in radians a second. Both are positive to the right.
+pub data Rocking { tilt: F64 = 0.0, spin: F64 = 0.0, is_at_rest: Bool = false }
+
+pub fn Rocking.set_spin(edit self, spin: F64) {
+  @spin = spin.clamp(-fastest_spin, fastest_spin)
+  @is_at_rest = false
+}
+
+// How hard the cone is to turn about the point that touches the ground, for each unit of mass.
+pub fn inertia(cone: Cone, lift: Lift) -> F64 {
+  cone.gyration + lift.height * lift.height + lift.slope * lift.slope
+}
+
+fn Rocking.energy(self, cone: Cone) -> F64 {
+  lift = cone.lift(@tilt)
+  gravity * lift.height + inertia(cone, lift) * @spin * @spin / 2.0
+}
+
+pub fn Rocking.roll(edit self, cone: Cone, seconds: F64) {
+  if @is_at_rest { return }
+  before = cone.lift(@tilt)
+  pull = -gravity * before.slope / inertia(cone, before)
+  spin = (@spin + pull * seconds) * (1.0 - drag * seconds)
+  if spin * @spin <= 0.0 and rest_beside(cone, @tilt) is some(rest) {
+    self = Rocking { tilt: rest, is_at_rest: true }
+    return
+  }
+
+  tilt = wrapped(@tilt + spin * seconds)
+  after = cone.lift(tilt)
+  spare_energy = @energy(cone) - gravity * after.height
+  if spare_energy < 0.0 {
+    @spin = 0.0
+    return
+  }
+
+  // Angular momentum is kept about each new point of contact. On a smooth curve that loses nothing,
+  // and when a flat side slaps the ground it loses a lot.
+  kept = cone.gyration + before.height * after.height + before.slope * after.slope
+
+  // A step across a corner could otherwise gain a little energy, and keep a cone rattling for ever.
+  limit = (2.0 * spare_energy / inertia(cone, after)).sqrt()
+  @spin = (spin * max(kept, 0.0) / inertia(cone, after)).clamp(-limit, limit)
+  @tilt = tilt
+}
+
+// A swing that turns back this close to a resting mark is too small to see.
+fn rest_beside(cone: Cone, tilt: F64) -> F64? {
+  mark = try cone.marks.first_where(it => {
+    it.kind == :stable and wrapped(it.tilt - tilt).abs() < step_radians
+  })
+
+  mark.tilt
+}
