@@ -75,6 +75,10 @@ fn cap_control(foot: Vector, top: Vector) -> Vector {
 
 pub fn Outline.curves(self) -> List<Curve> { @base + @body }
 
+// The right side runs up from the brim, and the left side runs down to it.
+pub fn Outline.right_side(self) -> Curve { @body[1] }
+pub fn Outline.left_side(self) -> Curve { @body[3] }
+
 // How far the ground is from the hub when it lies in the direction `down`. A dent never touches it.
 pub fn Outline.reach(self, down: Vector) -> F64 {
   var furthest = 0.0

@@ -1,0 +1,27 @@
+// The cones that a new lot begins with.
+import ./design { Design }
+import ./vector { Vector }
+
+pub table Member | title: Str | color: Literal | x: F64 | y: F64 {
+  pip            | "Pip"      | "#ff6b1a"      | 560.0  | 590.0
+  dozy           | "Dozy"     | "#b58cff"      | 790.0  | 400.0
+  flop           | "Flop"     | "#ff7fb0"      | 1180.0 | 900.0
+  tilly          | "Tilly"    | "#3fc1f0"      | 1030.0 | 220.0
+  dot            | "Dot"      | "#ffc82e"      | 700.0  | 880.0
+  stretch        | "Stretch"  | "#ff8a1f"      | 1290.0 | 470.0
+  bumble         | "Bumble"   | "#9ad93a"      | 990.0  | 640.0
+  brick          | "Brick"    | "#f0483e"      | 430.0  | 210.0
+}
+
+pub fn Member.parking_spot(self) -> Vector { Vector { x: @x, y: @y } }
+
+pub table first_design(member: Member) -> Design {
+  :pip     => Design {}
+  :dozy    => Design { height: 165, grams: 220, weight_y: 9 }
+  :flop    => Design { reaches: [54, 54, 54, 54, 54], grams: 120, weight_y: -55 }
+  :tilly   => Design { height: 160, grams: 260, weight_x: 11, weight_y: 37 }
+  :dot     => Design { reaches: [48, 48, 48, 48, 48], height: 115, weight_y: 29 }
+  :stretch => Design { reaches: [54, 54, 54, 54, 54], height: 200, grams: 240, weight_y: 33 }
+  :bumble  => Design { reaches: [72, 71, 70, 71, 72], height: 135, grams: 280, weight_y: 48 }
+  :brick   => Design { reaches: [66, 66, 44, 66, 66], height: 140, grams: 140, weight_y: 10 }
+}

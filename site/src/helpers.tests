@@ -1,0 +1,20 @@
+// Ways to read the page's drawings back.
+import test_tabs { BrowserTab, css }
+import ./vector { Vector }
+
+// All the numbers in an attribute of the one element that a selector finds.
+pub fn numbers(tab: BrowserTab, selector: Str, attribute: Str) -> List<F64> {
+  text = tab.attribute(css(selector), attribute) else panic("{selector} has no {attribute}")
+  text.replace("(", " ").replace(")", " ").words().list().filter_map(word => word.to_float())
+}
+
+// Where a cone's hub is in the lot's picture.
+pub fn hub(tab: BrowserTab, name: Str) -> Vector {
+  transform = numbers(tab, "[data-cone={name}]", "transform")
+  Vector { x: transform[0], y: transform[1] }
+}
+
+// How many degrees a cone in the lot leans to the right.
+pub fn tilt(tab: BrowserTab, name: Str) -> F64 {
+  numbers(tab, "[data-cone={name}]", "transform")[2]
+}

@@ -1,0 +1,2 @@
+.lot { display: block; width: 100%; touch-action: none; user-select: none }
+.shadow { fill: #1d2033; opacity: 0.28 }

@@ -1,0 +1,57 @@
+// The picture of the parking lot.
+import ./cast { Member }
+import ./cone { Cone }
+import ./cone_view { Face, RestingMarks, Shell, mood }
+import ./ground
+import ./play
+import ./pose { Pose }
+import ./scenery { Scenery }
+import ./workshop
+
+pub view LotView() {
+  live back_to_front = Member.all.sorted_by(member => play.lot.pose(member).spot.y)
+
+  <svg
+    class="lot"
+    viewBox="0 0 {ground.width} {ground.picture_height}"
+    role="img"
+    aria-label="The parking lot"
+  >
+    <Scenery/>
+    for member in Member.all { <Shadow member={member}/> }
+    for member in @back_to_front { <StandingCone member={member}/> }
+  </svg>
+}
+
+view Shadow(member: Member) {
+  live pose = play.lot.pose(member)
+  live design = workshop.cones[Int(member)].design
+
+  // The shadow stretches out under the body as that leans over.
+  live overhang = F64(@design.height) * 0.4 * @pose.rocking.tilt.sin()
+  live middle = ground.to_picture(@pose.spot)
+
+  <ellipse
+    class="shadow"
+    cx={@middle.x + @overhang * 0.8}
+    cy={@middle.y}
+    rx={F64(@design.reaches[0] + @design.reaches[4]) / 2.0 + @overhang.abs() * 0.8}
+    ry="19"
+  />
+}
+
+view StandingCone(member: Member) {
+  live cone = workshop.cones[Int(member)]
+  live pose = play.lot.pose(member)
+  live feeling = mood(@pose.rocking)
+
+  <g class="cone" data-cone={member.name} transform={placement(@cone, @pose)}>
+    <Shell outline={@cone.outline} color={member.color}/>
+    <Face outline={@cone.outline} mood={@feeling}/>
+    <RestingMarks cone={@cone}/>
+  </g>
+}
+
+fn placement(cone: Cone, pose: Pose) -> Text {
+  "translate({pose.hub(cone).svg()}) rotate({pose.rocking.tilt.to_degrees().to_fixed(2)})"
+}
