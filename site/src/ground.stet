@@ -13,15 +13,22 @@ pub const picture_height = 900.0
 const side_margin = 130.0
 const end_margin = 90.0
 
+const bounciness = 0.4
+
 pub fn to_picture(spot: Vector) -> Vector { Vector { x: spot.x, y: horizon + spot.y * squash } }
 
 pub fn from_picture(point: Vector) -> Vector {
   Vector { x: point.x, y: (point.y - horizon) / squash }
 }
 
-pub fn keep_inside(spot: Vector) -> Vector {
-  Vector {
+// Brings a thing that has left the lot back to its edge, and turns it round.
+pub fn bounce(edit spot: Vector, edit velocity: Vector) {
+  inside = Vector {
     x: spot.x.clamp(side_margin, width - side_margin),
     y: spot.y.clamp(end_margin, depth - end_margin),
   }
+
+  if (spot.x - inside.x) * velocity.x > 0.0 { velocity.x *= -bounciness }
+  if (spot.y - inside.y) * velocity.y > 0.0 { velocity.y *= -bounciness }
+  spot = inside
 }

@@ -1,5 +1,5 @@
 // Ways to read the page's drawings back.
-import test_tabs { BrowserTab, css }
+import test_tabs { BrowserTab, css, open_tab, wait }
 import ./vector { Vector }
 
 // All the numbers in an attribute of the one element that a selector finds.
@@ -18,3 +18,13 @@ pub fn hub(tab: BrowserTab, name: Str) -> Vector {
 pub fn tilt(tab: BrowserTab, name: Str) -> F64 {
   numbers(tab, "[data-cone={name}]", "transform")[2]
 }
+
+// Opens the page, and waits for the cones to stop wobbling.
+pub fn open_still_lot() -> BrowserTab {
+  tab = open_tab("/")
+  tab.set_frame_rate(20)
+  wait(10s)
+  tab
+}
+
+pub fn point_in_lot(tab: BrowserTab, point: Vector) { tab.point_at(css(".lot"), point.x, point.y) }

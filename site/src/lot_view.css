@@ -1,2 +1,4 @@
 .lot { display: block; width: 100%; touch-action: none; user-select: none }
 .shadow { fill: #1d2033; opacity: 0.28 }
+.cone { cursor: grab }
+.lot:active, .lot:active .cone { cursor: grabbing }

@@ -6,7 +6,12 @@ import ./ground
 import ./play
 import ./pose { Pose }
 import ./scenery { Scenery }
+import ./vector { Vector }
 import ./workshop
+
+fn point_of(event: PointerEvent) -> Vector {
+  Vector { x: event.x, y: event.y } * (ground.width / event.width)
+}
 
 pub view LotView() {
   live back_to_front = Member.all.sorted_by(member => play.lot.pose(member).spot.y)
@@ -16,6 +21,10 @@ pub view LotView() {
     viewBox="0 0 {ground.width} {ground.picture_height}"
     role="img"
     aria-label="The parking lot"
+    on.pointerdown={if event.button == 0 { play.press(event.id, point_of(event)) }}
+    on.pointermove={play.move_hand(event.id, point_of(event))}
+    on.pointerup={play.lift_hand(event.id)}
+    on.pointercancel={play.lose_hand(event.id)}
   >
     <Scenery/>
     for member in Member.all { <Shadow member={member}/> }

@@ -23,6 +23,12 @@ pub fn Vector.with_length(self, length: F64) -> Vector {
   if @length() == 0.0 { self } else { self * (length / @length()) }
 }
 
+pub fn Vector.limited_to(self, length: F64) -> Vector {
+  if @length() <= length { self } else { @with_length(length) }
+}
+
+pub fn Vector.shortened(self, by: F64) -> Vector { @with_length(max(@length() - by, 0.0)) }
+
 // The point between `start` and `end` that's nearest to this one.
 pub fn Vector.nearest_on_line(self, start: Vector, end: Vector) -> Vector {
   line = end - start

@@ -1,0 +1,74 @@
+import test_tabs { css, wait }
+import ./helpers { hub, open_still_lot, point_in_lot, tilt }
+
+with test_tabs
+
+test "a tap makes a cone nod away from the finger, and come back up" {
+  tab = open_still_lot()
+  for side in [-1.0, 1.0] {
+    point_in_lot(tab, hub(tab, "pip") + Vector { x: 15.0 * side, y: -60.0 })
+    tab.pointer_down()
+    tab.pointer_up()
+    wait(200ms)
+    expect tilt(tab, "pip") * side < -15.0 and tilt(tab, "dot") == 0.0
+    wait(10s)
+    expect tilt(tab, "pip") == 0.0
+  }
+}
+
+test "a cone stays down for only as long as it's held" {
+  tab = open_still_lot()
+  start = hub(tab, "pip")
+  point_in_lot(tab, start + Vector { y: -120.0 })
+  tab.pointer_down()
+  point_in_lot(tab, start + Vector { x: -260.0 })
+  wait(2s)
+  expect tilt(tab, "pip").is_near(-90.0, 1.0)
+
+  // It has rolled a quarter of a circle whose radius is 60.
+  expect hub(tab, "pip").x.is_near(start.x - 94.2, 3.0)
+  tab.pointer_up()
+  wait(12s)
+  expect tilt(tab, "pip") == 0.0
+}
+
+test "a cone with a mark on its side can be laid down on it" {
+  tab = open_still_lot()
+  start = hub(tab, "dozy")
+  point_in_lot(tab, start + Vector { y: -120.0 })
+  tab.pointer_down()
+  point_in_lot(tab, start + Vector { x: 260.0, y: 45.0 })
+  wait(1s)
+  tab.pointer_up()
+  wait(5s)
+  expect tilt(tab, "dozy") > 100.0
+  expect tab.count(css("[data-cone=dozy] [data-mood=asleep]")) == 1
+}
+
+test "a cone is carried by its base, but not out of the lot" {
+  tab = open_still_lot()
+  tab.resize(1280, 1000)
+  point_in_lot(tab, hub(tab, "dot") + Vector { y: 20.0 })
+  tab.pointer_down()
+  point_in_lot(tab, Vector { x: 400.0, y: 780.0 })
+  wait(1s)
+  expect (hub(tab, "dot") - Vector { x: 400.0, y: 760.0 }).length() < 1.0
+  point_in_lot(tab, Vector { x: 400.0, y: 950.0 })
+  wait(1s)
+  tab.pointer_up()
+  expect hub(tab, "dot").y + 48.0 < 900.0
+}
+
+test "two fingers hold two cones, and each lets go by itself" {
+  tab = open_still_lot()
+  (pip, stretch) = (hub(tab, "pip"), hub(tab, "stretch"))
+  tab.finger_down(css(".lot"), pip.x, pip.y - 120.0, finger: 1)
+  tab.finger_down(css(".lot"), stretch.x, stretch.y - 120.0, finger: 2)
+  tab.finger_move(css(".lot"), pip.x - 260.0, pip.y, finger: 1)
+  tab.finger_move(css(".lot"), stretch.x - 260.0, stretch.y, finger: 2)
+  wait(1s)
+  expect tilt(tab, "pip") < -85.0 and tilt(tab, "stretch") < -85.0
+  tab.finger_up(finger: 1)
+  wait(12s)
+  expect tilt(tab, "pip") == 0.0 and tilt(tab, "stretch") < -85.0
+}
