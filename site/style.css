@@ -20,3 +20,4 @@ main { max-width: 96rem; margin: auto; padding: 0.75rem 1.25rem 2rem }
   border-radius: 20px;
   background: light-dark(white, #282536);
 }
+.toolbar { padding: 0.75rem 1rem }

@@ -12,6 +12,6 @@ test "the cones wobble as the page opens, and each settles in its own way" {
   expect tilt(tab, "flop") > 100.0
   expect tab.count(css("[data-mood=asleep]")) == 1
 
-  // Pip's spot is 232 + 0.6 × 590 down the picture, and its base is 60 deep.
-  expect hub(tab, "pip").y == 526.0
+  // Pip's spot is 232 + 0.6 × 685 down the picture, and its base is 60 deep.
+  expect hub(tab, "pip").y == 583.0
 }

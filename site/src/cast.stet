@@ -3,14 +3,14 @@ import ./design { Design }
 import ./vector { Vector }
 
 pub table Member | title: Str | color: Literal | x: F64 | y: F64 {
-  pip            | "Pip"      | "#ff6b1a"      | 560.0  | 590.0
-  dozy           | "Dozy"     | "#b58cff"      | 790.0  | 400.0
-  flop           | "Flop"     | "#ff7fb0"      | 1180.0 | 900.0
-  tilly          | "Tilly"    | "#3fc1f0"      | 1030.0 | 220.0
-  dot            | "Dot"      | "#ffc82e"      | 700.0  | 880.0
-  stretch        | "Stretch"  | "#ff8a1f"      | 1290.0 | 470.0
-  bumble         | "Bumble"   | "#9ad93a"      | 990.0  | 640.0
-  brick          | "Brick"    | "#f0483e"      | 430.0  | 210.0
+  pip            | "Pip"      | "#ff6b1a"      | 500.0  | 685.0
+  dozy           | "Dozy"     | "#b58cff"      | 680.0  | 515.0
+  flop           | "Flop"     | "#ff7fb0"      | 560.0  | 970.0
+  tilly          | "Tilly"    | "#3fc1f0"      | 1270.0 | 240.0
+  dot            | "Dot"      | "#ffc82e"      | 840.0  | 680.0
+  stretch        | "Stretch"  | "#ff8a1f"      | 1000.0 | 520.0
+  bumble         | "Bumble"   | "#9ad93a"      | 1170.0 | 685.0
+  brick          | "Brick"    | "#f0483e"      | 440.0  | 190.0
 }
 
 pub fn Member.parking_spot(self) -> Vector { Vector { x: @x, y: @y } }

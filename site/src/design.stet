@@ -41,4 +41,6 @@ pub fn Design.spoke_end(self, spoke: Spoke) -> Vector {
 
 pub fn Design.tip(self) -> Vector { Vector { y: -F64(@height) } }
 
+pub fn Design.brim_radius(self) -> F64 { F64(@reaches[0] + @reaches[spoke_count - 1]) / 2.0 }
+
 pub fn Design.weight_radius(self) -> F64 { 2.7 * F64(@grams).cbrt() }

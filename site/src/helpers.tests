@@ -28,3 +28,9 @@ pub fn open_still_lot() -> BrowserTab {
 }
 
 pub fn point_in_lot(tab: BrowserTab, point: Vector) { tab.point_at(css(".lot"), point.x, point.y) }
+
+// Where the car stands in the lot's picture.
+pub fn car(tab: BrowserTab) -> Vector {
+  transform = numbers(tab, ".car", "transform")
+  Vector { x: transform[0], y: transform[1] }
+}

@@ -1,15 +1,24 @@
 // Everything that moves in the parking lot. Its lists are in the order of `Member.all`.
+import ./bumps
+import ./car { Car }
 import ./cast { Member }
 import ./cone { Cone }
-import ./hand { Hand, slack }
+import ./ground
+import ./hand { Hand, Thing, slack }
 import ./pose { Pose }
 import ./rocking { Rocking, tick }
 import ./vector { Vector }
 
+const poke_spin = 5.0
+const path_half_width = 105.0
+
 pub data Lot {
   poses: List<Pose>,
+  car: Car = Car {},
   // The hands that are down, by the browser's id for each pointer.
   hands: Map<Int, Hand> = Map(),
+  // The way that the arrow keys are pushing the car.
+  steering: Vector = Vector {},
 }
 
 // Each cone is put down on its parking spot a little crooked, so that it shows what it's like.
@@ -24,47 +33,108 @@ pub fn Lot.new() -> Lot {
 
 pub fn Lot.pose(self, member: Member) -> edit Pose { @poses[Int(member)] }
 
-pub fn Lot.is_still(self) -> Bool { @hands.is_empty() and @poses.all(it => it.is_still()) }
+pub fn Lot.is_still(self) -> Bool {
+  @hands.is_empty()
+    and @steering == Vector {}
+    and @car.is_still()
+    and @poses.all(it => it.is_still())
+}
 
-// The cone that's drawn at a point of the picture. Failing that, it's one that's very near.
-pub fn Lot.cone_at(self, cones: [Cone], point: Vector) -> Member? {
+pub fn Lot.back_to_front(self) -> List<Thing> {
+  var things = Member.all.map(member => Thing.cone(member))
+  things.push(:car)
+  things.sorted_by(thing => match thing {
+    :car => @car.spot.y
+    :cone(member) => @pose(member).spot.y
+  })
+}
+
+// The thing that's drawn at a point of the picture. Failing that, it's one that's very near.
+pub fn Lot.thing_at(self, cones: [Cone], point: Vector) -> Thing? {
   for margin in [0.0, slack] {
-    touched = Member.all.filter(member => {
-      cone = cones[Int(member)]
-      cone.polygon.depth(@pose(member).to_cone(cone, point)) >= -margin
-    })
-
-    if touched.max_by(member => @pose(member).spot.y) is some(nearest) { return nearest }
+    for thing in reverse @back_to_front() {
+      if @depth_in(cones, thing, point) >= -margin { return thing }
+    }
   }
 
   none
 }
 
-// A thing can only be held by one hand, so a second that takes hold of it replaces the first.
+fn Lot.depth_in(self, cones: [Cone], thing: Thing, point: Vector) -> F64 {
+  :cone(member) = thing else return @car.depth_in_picture(point)
+  cone = cones[Int(member)]
+  cone.polygon.depth(@pose(member).to_cone(cone, point))
+}
+
+// A press on bare asphalt calls the car. A thing can only be held by one hand, so a second hand
+// takes it from the first.
 pub fn Lot.press(edit self, cones: [Cone], id: Int, point: Vector) {
-  member = @cone_at(cones, point) else return
-  @hands.retain((_, other) => other.member != member)
-  @hands[id] = Hand.on_cone(member, cones[Int(member)], @pose(member), point)
+  (holds, grip) = match @thing_at(cones, point) {
+    some(:cone(member)) => (Thing.cone(member), @pose(member).to_cone(cones[Int(member)], point))
+    some(:car) => (Thing.car, point - ground.to_picture(@car.spot))
+    none => (Thing.car, Vector {})
+  }
+
+  @hands.retain((_, other) => other.holds != holds)
+  @hands[id] = Hand { holds, grip, start: point, at: point }
 }
 
 pub fn Lot.move_hand(edit self, id: Int, point: Vector) {
   if edit @hands.get(id) is some(hand) { hand.move_to(point) }
 }
 
+// A tap pushes a cone away from the side that was touched.
 pub fn Lot.lift_hand(edit self, cones: [Cone], id: Int) {
   hand = @hands.swap_remove(id) else return
-  hand.let_go(cones[Int(hand.member)], edit @pose(hand.member))
+  if not hand.has_moved and hand.holds is :cone(member) {
+    @poke(cones, member, to_right: hand.at.x <= @pose(member).spot.x)
+  }
+}
+
+pub fn Lot.poke(edit self, cones: [Cone], member: Member, to_right: Bool = true) {
+  @pose(member).knock(cones[Int(member)], if to_right { poke_spin } else { -poke_spin })
+}
+
+// Sends the car whichever way looks likely to do the most damage.
+pub fn Lot.shove_car(edit self) {
+  ways = List.filled_by(180, i => Vector { x: 1.0 }.turned(F64(i * 2).to_radians()))
+  if ways.max_by(way => @damage(way)) is some(way) { @car.shove(way) }
+}
+
+// Each cone in the car's path counts, and one that would be hit squarely counts a little more.
+fn Lot.damage(self, way: Vector) -> F64 {
+  @poses.sum(pose => {
+    offset = pose.spot - @car.spot
+    miss = way.cross(offset).abs() / path_half_width
+    if way.dot(offset) > 0.0 and miss < 1.0 { 2.0 - miss * miss } else { 0.0 }
+  })
 }
 
 pub fn Lot.advance(edit self, cones: [Cone], seconds: F64) {
   ticks = (seconds / tick).ceil()
-  for _ in 0..ticks.to_int_clamped() { @step(cones, seconds / ticks) }
+  for _ in 0..ticks.to_int_clamped() {
+    @push_things(cones, seconds / ticks)
+    @collide(cones)
+    @car.advance(seconds / ticks)
+    for i, cone in cones { @poses[i].advance(cone, seconds / ticks) }
+  }
 }
 
-fn Lot.step(edit self, cones: [Cone], seconds: F64) {
+fn Lot.push_things(edit self, cones: [Cone], seconds: F64) {
+  if @steering != Vector {} { @car.drive(@steering, seconds) }
   for _, hand in @hands {
-    hand.pull(cones[Int(hand.member)], edit @poses[Int(hand.member)])
+    match hand.holds {
+      :car => hand.pull_car(edit @car, seconds)
+      :cone(member) => hand.pull_cone(cones[Int(member)], edit @poses[Int(member)])
+    }
   }
+}
 
-  for i, cone in cones { @poses[i].advance(cone, seconds) }
+fn Lot.collide(edit self, cones: [Cone]) {
+  for i, cone in cones {
+    bumps.car_meets_cone(edit @car, cone, edit @poses[i])
+    for j in 0..i {
+      bumps.cones_meet(cone, edit @poses[i], cones[j], edit @poses[..i][j])
+    }
+  }
 }

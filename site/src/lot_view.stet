@@ -1,4 +1,5 @@
 // The picture of the parking lot.
+import ./car_view { CarView }
 import ./cast { Member }
 import ./cone { Cone }
 import ./cone_view { Face, RestingMarks, Shell, mood }
@@ -14,7 +15,7 @@ fn point_of(event: PointerEvent) -> Vector {
 }
 
 pub view LotView() {
-  live back_to_front = Member.all.sorted_by(member => play.lot.pose(member).spot.y)
+  live things = play.lot.back_to_front()
 
   <svg
     class="lot"
@@ -28,7 +29,12 @@ pub view LotView() {
   >
     <Scenery/>
     for member in Member.all { <Shadow member={member}/> }
-    for member in @back_to_front { <StandingCone member={member}/> }
+    for thing in @things key thing {
+      match thing {
+        :car => <CarView car={play.lot.car}/>
+        :cone(member) => <StandingCone member={member}/>
+      }
+    }
   </svg>
 }
 
@@ -44,7 +50,7 @@ view Shadow(member: Member) {
     class="shadow"
     cx={@middle.x + @overhang * 0.8}
     cy={@middle.y}
-    rx={F64(@design.reaches[0] + @design.reaches[4]) / 2.0 + @overhang.abs() * 0.8}
+    rx={@design.brim_radius() + @overhang.abs() * 0.8}
     ry="19"
   />
 }

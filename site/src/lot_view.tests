@@ -1,5 +1,5 @@
-import test_tabs { css, wait }
-import ./helpers { hub, open_still_lot, point_in_lot, tilt }
+import test_tabs { becomes_true, css, wait }
+import ./helpers { car, hub, open_still_lot, point_in_lot, tilt }
 
 with test_tabs
 
@@ -71,4 +71,43 @@ test "two fingers hold two cones, and each lets go by itself" {
   tab.finger_up(finger: 1)
   wait(12s)
   expect tilt(tab, "pip") == 0.0 and tilt(tab, "stretch") < -85.0
+}
+
+test "a shove knocks Pip flat, and Pip gets up again" {
+  tab = open_still_lot()
+  start = hub(tab, "pip")
+  tab.click("Shove the car")
+  expect becomes_true(1s, () => tilt(tab, "pip").abs() > 70.0)
+  wait(15s)
+  expect tilt(tab, "pip") == 0.0 and (hub(tab, "pip") - start).length() > 100.0
+}
+
+test "the car follows a drag, and doesn't jump when it's picked up by its nose" {
+  tab = open_still_lot()
+  start = car(tab)
+  point_in_lot(tab, start + Vector { x: 70.0, y: -30.0 })
+  tab.pointer_down()
+  wait(500ms)
+  expect car(tab) == start
+  point_in_lot(tab, start + Vector { x: 120.0, y: 120.0 })
+  wait(1s)
+  expect (car(tab) - start - Vector { x: 50.0, y: 150.0 }).length() < 6.0
+}
+
+test "a press on the asphalt calls the car" {
+  tab = open_still_lot()
+  point_in_lot(tab, Vector { x: 300.0, y: 760.0 })
+  tab.pointer_down()
+  wait(1s)
+  expect (car(tab) - Vector { x: 300.0, y: 760.0 }).length() < 6.0
+}
+
+test "an arrow key drives the car until it's let go" {
+  tab = open_still_lot()
+  start = car(tab)
+  tab.key_down("up")
+  wait(200ms)
+  tab.key_up("up")
+  wait(2s)
+  expect car(tab).x == start.x and 30.0 < start.y - car(tab).y < 200.0
 }

@@ -7,6 +7,7 @@ import ./workshop
 const longest_frame_ms = 50.0
 
 pub var lot = Lot()
+var held_keys = Set<Text>()
 
 task run {
   run while not @lot.is_still()
@@ -29,3 +30,42 @@ pub fn lift_hand(id: Int) { @lot.lift_hand(workshop.cones, id) }
 
 // The browser has taken the pointer away, which isn't a tap.
 pub fn lose_hand(id: Int) { _ = @lot.hands.swap_remove(id) }
+
+pub fn shove_car() { @lot.shove_car() }
+
+table arrow(key: Str) -> Vector? {
+  "ArrowLeft"  => Vector { x: -1.0 }
+  "ArrowRight" => Vector { x: 1.0 }
+  "ArrowUp"    => Vector { y: -1.0 }
+  "ArrowDown"  => Vector { y: 1.0 }
+  else         => none
+}
+
+pub fn hold_key(event: KeyEvent) {
+  if arrow(event.key) is none or event.alt or event.ctrl or event.meta { return }
+  event.prevent_default()
+  @held_keys.add(event.key)
+  steer()
+}
+
+pub fn release_key(key: Str) {
+  @held_keys.swap_remove(key)
+  steer()
+}
+
+fn steer() {
+  var steering = Vector {}
+  for key in @held_keys { steering += arrow(key) else Vector {} }
+
+  @lot.steering = steering
+}
+
+// A key or a button that's let go in another window is never reported.
+task let_go_on_blur {
+  loop {
+    await Window.wait_for(["blur"])
+    @held_keys = Set<Text>()
+    @lot.hands.clear()
+    steer()
+  }
+}

@@ -1,0 +1,78 @@
+import ./cast { first_design }
+import ./design { Design }
+
+type Move = shove | press(u8, u8, Bool) | drag(u8, u8, Bool) | lift(Bool) | steer(i8, i8)
+
+// A point of the picture, or a little way outside it.
+fn point(x: u8, y: u8) -> Vector { Vector { x: F64(x) * 7.0 - 100.0, y: F64(y) * 4.0 } }
+
+fn finger(is_second: Bool) -> Int {
+  if is_second { 2 } else { 1 }
+}
+
+fn Lot.make(edit self, cones: [Cone], move: Move) {
+  match move {
+    :shove => @shove_car()
+    :press(x, y, is_second) => @press(cones, finger(is_second), point(x, y))
+    :drag(x, y, is_second) => @move_hand(finger(is_second), point(x, y))
+    :lift(is_second) => @lift_hand(cones, finger(is_second))
+    :steer(x, y) => @steering = Vector { x: F64(x), y: F64(y) }
+  }
+}
+
+const usual_cones = Member.all.map(member => Cone(first_design(member)))
+
+test "after any play, everything stops inside the lot, with each cone on a resting mark" (
+  design: Design,
+  moves: [Move; 8],
+) {
+  set_time_limit(120s)
+  var cones = usual_cones, lot = Lot()
+  cones[0] = Cone(design)
+  for move in moves {
+    lot.make(cones, move)
+    lot.advance(cones, 0.3)
+  }
+
+  lot.hands.clear()
+  lot.steering = Vector {}
+  for _ in 0..120 {
+    if not lot.is_still() { lot.advance(cones, 1.0) }
+  }
+
+  expect lot.is_still()
+  for i, pose in lot.poses {
+    expect cones[i].rests().any(it => it.tilt == pose.rocking.tilt)
+    expect 100.0 < pose.spot.x < ground.width - 100.0 and 0.0 < pose.spot.y < ground.depth
+  }
+}
+
+test "a cone falls away from the car that hits it" {
+  for side in [-1.0, 1.0] {
+    var lot = Lot()
+    lot.pose(:pip) = Pose { spot: Member.pip.parking_spot() }
+    lot.car.spot = lot.pose(:pip).spot - Vector { x: 200.0 * side }
+    lot.car.velocity = Vector { x: 1000.0 * side }
+    lot.advance(usual_cones, 0.15)
+    expect lot.pose(:pip).rocking.tilt * side > 0.5 and lot.pose(:pip).hop > 0.0
+  }
+}
+
+test "a sliding cone passes its knock on to the next" {
+  var lot = Lot()
+  lot.pose(:dot) = Pose { spot: Member.dot.parking_spot() }
+  lot.pose(:pip) = Pose {
+    spot: lot.pose(:dot).spot - Vector { x: 130.0 },
+    velocity: Vector { x: 900.0 },
+  }
+
+  lot.advance(usual_cones, 0.15)
+  expect lot.pose(:dot).rocking.tilt > 0.2 and lot.pose(:pip).spot.x < lot.pose(:dot).spot.x - 100.0
+}
+
+test "a second hand takes the car from the first" {
+  var lot = Lot()
+  lot.press(usual_cones, 1, Vector { x: 200.0, y: 800.0 })
+  lot.press(usual_cones, 2, Vector { x: 200.0, y: 350.0 })
+  expect lot.hands.keys() == [2]
+}
