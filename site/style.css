@@ -8,16 +8,17 @@
   --ink: #2b2740;
   --rest: #12a35a;
   --tipping: #e0304f;
+  --panel: light-dark(white, #282536);
+  --paper: light-dark(#f5f9ff, #201f30);
+  --paper-line: light-dark(#d5e2f5, #383752);
+  --line: light-dark(#2b2740, #e9e6f7);
 }
 
-body { background: light-dark(#fdf3e1, #1c1a26) }
-
-main { max-width: 96rem; margin: auto; padding: 0.75rem 1.25rem 2rem }
+body { background: light-dark(#fdf3e1, #1a1824) }
 
 .panel {
   overflow: hidden;
-  border: 1px solid var(--border);
   border-radius: 20px;
-  background: light-dark(white, #282536);
+  background: var(--panel);
+  box-shadow: 0 1px 3px rgb(70 40 0 / 0.14);
 }
-.toolbar { padding: 0.75rem 1rem }

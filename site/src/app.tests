@@ -10,7 +10,7 @@ test "the cones wobble as the page opens, and each settles in its own way" {
   expect tilt(tab, "pip") == 0.0 and tilt(tab, "dozy") == 0.0
   expect 15.0 < tilt(tab, "tilly") < 25.0
   expect tilt(tab, "flop") > 100.0
-  expect tab.count(css("[data-mood=asleep]")) == 1
+  expect tab.count(css(".lot [data-mood=asleep]")) == 1
 
   // Pip's spot is 232 + 0.6 × 685 down the picture, and its base is 60 deep.
   expect hub(tab, "pip").y == 583.0

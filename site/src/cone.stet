@@ -98,6 +98,13 @@ fn tilt_of(point: Balance) -> F64 { wrapped(F64(point.first + point.last) / 2.0 
 
 pub fn Cone.rests(self) -> List<Mark> { @marks.filter(it => it.kind == :stable) }
 
+// The tilt at which the cone rests with its center of weight lowest.
+pub fn Cone.lowest_rest(self) -> F64 {
+  valleys = @landscape.points.filter(it => it.kind == :stable)
+  lowest = valleys.min_by(it => @landscape.height(it.last)) else panic("only a wheel has no valley")
+  tilt_of(lowest)
+}
+
 // How high the center of weight is at a tilt, and how fast that grows, in millimeters a radian.
 pub data Lift { height: F64, slope: F64 }
 

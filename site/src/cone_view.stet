@@ -63,3 +63,17 @@ pub view RestingMarks(cone: Cone) {
     <circle class="rest-dot" cx={mark.position.x} cy={mark.position.y} r="7"/>
   }
 }
+
+// A small picture of a cone that's resting at a tilt.
+pub view Portrait(cone: Cone, color: Literal, tilt: F64) {
+  live left = cone.outline.reach(Vector { x: -1.0 }.turned(-tilt))
+  live right = cone.outline.reach(Vector { x: 1.0 }.turned(-tilt))
+  live hub = Vector { x: (@left - @right) / 2.0, y: -cone.hub_height(tilt) }
+
+  <svg viewBox="-150 -288 300 300" aria-hidden="true">
+    <g transform="translate({@hub.svg()}) rotate({tilt.to_degrees().to_fixed(2)})">
+      <Shell outline={cone.outline} color={color}/>
+      <Face outline={cone.outline} mood={mood(Rocking { tilt, is_at_rest: true })}/>
+    </g>
+  </svg>
+}

@@ -34,3 +34,10 @@ pub fn car(tab: BrowserTab) -> Vector {
   transform = numbers(tab, ".car", "transform")
   Vector { x: transform[0], y: transform[1] }
 }
+
+// The tilt in degrees that each pin of a kind stands for, as the bench draws them.
+pub fn pins(tab: BrowserTab, kind: Str) -> List<F64> {
+  List.filled_by(tab.count(css(".pin[data-kind={kind}]")), i => {
+    -numbers(tab, ":nth-child({i + 1} of .pin[data-kind={kind}])", "transform")[2]
+  })
+}

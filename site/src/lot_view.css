@@ -2,3 +2,4 @@
 .shadow { fill: #1d2033; opacity: 0.28 }
 .cone { cursor: grab }
 .lot:active, .lot:active .cone { cursor: grabbing }
+.ring { fill: none; stroke: white; stroke-width: 6; stroke-dasharray: 14 13; stroke-linecap: round }

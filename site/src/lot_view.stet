@@ -53,6 +53,9 @@ view Shadow(member: Member) {
     rx={@design.brim_radius() + @overhang.abs() * 0.8}
     ry="19"
   />
+  if member == workshop.chosen {
+    <ellipse class="ring" cx={@middle.x} cy={@middle.y} rx={@design.brim_radius() + 26.0} ry="36"/>
+  }
 }
 
 view StandingCone(member: Member) {

@@ -20,7 +20,10 @@ task run {
   }
 }
 
-pub fn press(id: Int, point: Vector) { @lot.press(workshop.cones, id, point) }
+pub fn press(id: Int, point: Vector) {
+  @lot.press(workshop.cones, id, point)
+  if @lot.hands.get(id)?.holds is some(:cone(member)) { workshop.choose(member) }
+}
 
 pub fn move_hand(id: Int, point: Vector) {
   if @lot.hands.has(id) { @lot.move_hand(id, point) }

@@ -1,0 +1,80 @@
+// The chosen cone, cut open and held upright on graph paper.
+import ./cone { Mark }
+import ./curve
+import ./vector { Vector }
+import ./workshop
+
+const corner = Vector { x: -190.0, y: -228.0 }
+const width = 380.0
+const height = 346.0
+
+pub view BenchView() {
+  live cone = workshop.cone
+
+  <svg
+    class="bench"
+    viewBox="{corner.x} {corner.y} {width} {height}"
+    role="group"
+    aria-label="Inside {workshop.chosen.title}"
+  >
+    <Paper/>
+    <g style.color={workshop.chosen.color}>
+      <path class="cutaway" d={curve.path(@cone.outline.curves())}/>
+      <path class="bowl" d={curve.path(@cone.outline.base)}/>
+    </g>
+    for i, mark in @cone.marks key i { <Pin mark={mark} center={@cone.center}/> }
+    <circle
+      class="weight"
+      cx={@cone.weight.x}
+      cy={@cone.weight.y}
+      r={@cone.design.weight_radius()}
+    />
+    <g class="center" transform="translate({@cone.center.svg()})"><CenterSign/></g>
+    <Legend/>
+  </svg>
+}
+
+view Paper() {
+  <defs>
+    <pattern id="graph" width="20" height="20" patternUnits="userSpaceOnUse">
+      <path class="graph" d="M 0 20 V 0 H 20"/>
+    </pattern>
+  </defs>
+  <rect x={corner.x} y={corner.y} width={width} height={height} fill="url(#graph)"/>
+}
+
+// The dotted line is the one that hangs straight down when the cone is balanced at this mark.
+view Pin(mark: Mark, center: Vector) {
+  if mark.kind == :stable {
+    <path class="plumb" d="M {center.svg()} L {mark.position.svg()}"/>
+  }
+  <g
+    class="pin"
+    data-kind={mark.kind.name}
+    transform="translate({mark.position.svg()}) rotate({(-mark.tilt).to_degrees().to_fixed(2)})"
+  >
+    <path d="M 0 0 V 16"/>
+    <g transform="translate(0 19)">
+      if mark.kind == :stable { <RestSign/> } else { <TippingSign/> }
+    </g>
+  </g>
+}
+
+pub view RestSign() { <circle class="rest-sign" r="6.5"/> }
+pub view TippingSign() { <path class="tipping-sign" d="M 0 -6 L 6 5 H -6 Z"/> }
+
+pub view CenterSign() {
+  <circle class="center-disc" r="6.5"/>
+  <path
+    class="center-quarters"
+    d="M 0 -6.5 V 6.5 A 6.5 6.5 0 0 1 -6.5 0 H 6.5 A 6.5 6.5 0 0 0 0 -6.5"
+  />
+}
+
+view Legend() {
+  <g class="legend" transform="translate({corner.x + 18.0} {corner.y + 20.0})">
+    <g><RestSign/><text x="14">"Resting mark"</text></g>
+    <g transform="translate(0 21)"><TippingSign/><text x="14">"Tipping point"</text></g>
+    <g transform="translate(0 42)"><CenterSign/><text x="14">"Center of weight"</text></g>
+  </g>
+}

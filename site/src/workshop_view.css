@@ -1,0 +1,1 @@
+header { padding: 0.75rem 1rem }
