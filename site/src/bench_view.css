@@ -2,7 +2,7 @@
 .graph { fill: none; stroke: var(--paper-line) }
 .cutaway { fill: currentColor; fill-opacity: 0.22; stroke: currentColor; stroke-width: 4; stroke-linejoin: round }
 .bowl { fill: currentColor; opacity: 0.3 }
-.weight { fill: #596078; stroke: var(--line); stroke-width: 2 }
+.center, .plumb { pointer-events: none }
 .plumb { stroke: var(--rest); stroke-width: 1.6; stroke-dasharray: 1 4; stroke-linecap: round }
 .pin { stroke: var(--tipping); stroke-width: 2 }
 .pin[data-kind="stable"] { stroke: var(--rest) }
@@ -10,4 +10,5 @@
 .tipping-sign { fill: var(--tipping); stroke: var(--tipping); stroke-width: 2; stroke-linejoin: round }
 .center-disc { fill: #ffd94a; stroke: var(--ink); stroke-width: 1.5 }
 .center-quarters { fill: var(--ink) }
-.legend text { fill: var(--muted-foreground); font-size: 11.5px; dominant-baseline: central }
+.hint { text-anchor: end; font-weight: 600 }
+text { fill: var(--muted-foreground); font-size: 11.5px; dominant-baseline: central }

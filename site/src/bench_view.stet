@@ -1,12 +1,17 @@
 // The chosen cone, cut open and held upright on graph paper.
 import ./cone { Mark }
 import ./curve
+import ./knobs_view { Knobs, Tracks }
 import ./vector { Vector }
 import ./workshop
 
 const corner = Vector { x: -190.0, y: -228.0 }
 const width = 380.0
 const height = 346.0
+
+fn point_of(event: PointerEvent) -> Vector {
+  corner + Vector { x: event.x, y: event.y } * (width / event.width)
+}
 
 pub view BenchView() {
   live cone = workshop.cone
@@ -16,21 +21,25 @@ pub view BenchView() {
     viewBox="{corner.x} {corner.y} {width} {height}"
     role="group"
     aria-label="Inside {workshop.chosen.title}"
+    on.pointerdown={if event.button == 0 { workshop.start_drag(event.id, point_of(event)) }}
+    on.pointermove={workshop.continue_drag(event.id, point_of(event))}
+    on.pointerup={workshop.lift_pointer(event.id)}
+    on.pointercancel={workshop.lift_pointer(event.id)}
   >
     <Paper/>
     <g style.color={workshop.chosen.color}>
       <path class="cutaway" d={curve.path(@cone.outline.curves())}/>
       <path class="bowl" d={curve.path(@cone.outline.base)}/>
     </g>
+    <Tracks/>
     for i, mark in @cone.marks key i { <Pin mark={mark} center={@cone.center}/> }
-    <circle
-      class="weight"
-      cx={@cone.weight.x}
-      cy={@cone.weight.y}
-      r={@cone.design.weight_radius()}
-    />
+    <Knobs cone={@cone}/>
     <g class="center" transform="translate({@cone.center.svg()})"><CenterSign/></g>
     <Legend/>
+    <text class="hint" x={corner.x + width - 10.0} y={corner.y + 20.0}>
+      "Drag the white knobs"
+      <tspan x={corner.x + width - 10.0} dy="16">"and the gray weight"</tspan>
+    </text>
   </svg>
 }
 
@@ -53,8 +62,8 @@ view Pin(mark: Mark, center: Vector) {
     data-kind={mark.kind.name}
     transform="translate({mark.position.svg()}) rotate({(-mark.tilt).to_degrees().to_fixed(2)})"
   >
-    <path d="M 0 0 V 16"/>
-    <g transform="translate(0 19)">
+    <path d="M 0 0 V 17"/>
+    <g transform="translate(0 20)">
       if mark.kind == :stable { <RestSign/> } else { <TippingSign/> }
     </g>
   </g>

@@ -41,3 +41,15 @@ pub fn pins(tab: BrowserTab, kind: Str) -> List<F64> {
     -numbers(tab, ":nth-child({i + 1} of .pin[data-kind={kind}])", "transform")[2]
   })
 }
+
+// Drags from one point of the bench to another, in the cone's own millimeters.
+pub fn drag_on_bench(tab: BrowserTab, from: (F64, F64), to: (F64, F64)) {
+  tab.point_at(css(".bench"), from.0, from.1)
+  tab.pointer_down()
+  tab.point_at(css(".bench"), to.0, to.1)
+  tab.pointer_up()
+}
+
+pub fn reading(tab: BrowserTab, part: Str) -> Text {
+  tab.attribute(part, "aria-valuetext") else panic("{part} has no reading")
+}

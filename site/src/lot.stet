@@ -40,6 +40,11 @@ pub fn Lot.is_still(self) -> Bool {
     and @poses.all(it => it.is_still())
 }
 
+// A cone that has been reshaped may not be able to rest where it was. Any other settles at once.
+pub fn Lot.wake_cones(edit self) {
+  for edit pose in @poses { pose.rocking.is_at_rest = false }
+}
+
 pub fn Lot.back_to_front(self) -> List<Thing> {
   var things = Member.all.map(member => Thing.cone(member))
   things.push(:car)

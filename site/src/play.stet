@@ -1,4 +1,5 @@
 // The lot as it is now, and the loop that moves it.
+import ./keys { arrow }
 import ./lot { Lot }
 import ./vector { Vector }
 import ./workshop
@@ -20,6 +21,12 @@ task run {
   }
 }
 
+task follow_workshop {
+  restart on workshop.cones
+
+  @lot.wake_cones()
+}
+
 pub fn press(id: Int, point: Vector) {
   @lot.press(workshop.cones, id, point)
   if @lot.hands.get(id)?.holds is some(:cone(member)) { workshop.choose(member) }
@@ -35,14 +42,6 @@ pub fn lift_hand(id: Int) { @lot.lift_hand(workshop.cones, id) }
 pub fn lose_hand(id: Int) { _ = @lot.hands.swap_remove(id) }
 
 pub fn shove_car() { @lot.shove_car() }
-
-table arrow(key: Str) -> Vector? {
-  "ArrowLeft"  => Vector { x: -1.0 }
-  "ArrowRight" => Vector { x: 1.0 }
-  "ArrowUp"    => Vector { y: -1.0 }
-  "ArrowDown"  => Vector { y: 1.0 }
-  else         => none
-}
 
 pub fn hold_key(event: KeyEvent) {
   if arrow(event.key) is none or event.alt or event.ctrl or event.meta { return }

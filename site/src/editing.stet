@@ -1,0 +1,67 @@
+// The changes that a player can make to a design on the bench.
+import ./cone { Cone }
+import ./design { Design, Reach, Spoke, spoke_count, spoke_direction }
+import ./vector { Vector }
+
+pub const knob_radius = 7.0
+
+// A press this far from a part's edge still takes hold of it.
+const grab_distance = 20.0
+
+pub type Part = spoke(Spoke) | tip | weight
+
+pub const parts: List<Part> = [:weight, :tip, :spoke(0), :spoke(1), :spoke(2), :spoke(3), :spoke(4)]
+
+pub fn position(cone: Cone, part: Part) -> Vector {
+  match part {
+    :spoke(spoke) => cone.design.spoke_end(spoke)
+    :tip => cone.design.tip()
+    :weight => cone.weight
+  }
+}
+
+pub fn radius(cone: Cone, part: Part) -> F64 {
+  if part == :weight { cone.design.weight_radius() } else { knob_radius }
+}
+
+fn distance(cone: Cone, part: Part, point: Vector) -> F64 {
+  (position(cone, part) - point).length() - radius(cone, part)
+}
+
+pub fn part_at(cone: Cone, point: Vector) -> Part? {
+  nearest = try parts.min_by(part => distance(cone, part, point))
+  if distance(cone, nearest, point) <= grab_distance { nearest } else { none }
+}
+
+// Moves a part as near to `goal` as it can go. A knob only slides along its own spoke.
+pub fn moved(take plan: Design, part: Part, goal: Vector, is_mirrored: Bool) -> Design {
+  match part {
+    :spoke(spoke) => {
+      reach = goal.dot(spoke_direction(spoke)).round()
+      bend(
+        edit plan,
+        spoke,
+        reach.to_int_clamped(design.least_reach, design.most_reach),
+        is_mirrored,
+      )
+    }
+    :tip => plan.height = (-goal.y).round().to_int_clamped(design.least_height, design.most_height)
+    :weight => {
+      plan.weight_x = goal.x.round().to_int_clamped(-design.most_height, design.most_height)
+      plan.weight_y = goal.y.round().to_int_clamped(-design.most_height, design.most_height)
+    }
+  }
+
+  plan
+}
+
+fn bend(edit plan: Design, spoke: Spoke, reach: Reach, is_mirrored: Bool) {
+  plan.reaches[spoke] = reach
+  if is_mirrored { plan.reaches[spoke_count - 1 - spoke] = reach }
+}
+
+// A weight that's dragged close to the middle line snaps to it, or no hand could make a cone stand
+// quite straight.
+pub fn snapped(part: Part, goal: Vector) -> Vector {
+  if part == :weight and goal.x.abs() < 3.0 { Vector { y: goal.y } } else { goal }
+}

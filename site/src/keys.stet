@@ -1,0 +1,10 @@
+import ./vector { Vector }
+
+// The way that an arrow key points.
+pub table arrow(key: Str) -> Vector? {
+  "ArrowLeft"  => Vector { x: -1.0 }
+  "ArrowRight" => Vector { x: 1.0 }
+  "ArrowUp"    => Vector { y: -1.0 }
+  "ArrowDown"  => Vector { y: 1.0 }
+  else         => none
+}
