@@ -5,13 +5,13 @@ with test_tabs
 
 test "the bench marks the rim of whichever cone is chosen" {
   tab = open_tab("/")
-  expect tab.texts(css(".workshop h2")) == ["Pip"]
+  expect tab.texts(css(".workshop h2")) == ["Pip snaps upright"]
   expect numbers(tab, ".pin[data-kind=stable]", "transform") == [0.0, 60.0, 0.0]
   expect numbers(tab, ".pin[data-kind=unstable]", "transform") == [0.0, -150.0, 180.0]
 
   // Flop's brim is 43 mm wider than its cap, and 143 below it, so its sides slope by 17°.
   tab.click("Flop")
-  expect tab.texts(css(".workshop h2")) == ["Flop"]
+  expect tab.texts(css(".workshop h2")) == ["Flop prefers lying down"]
   expect pins(tab, "stable") == [-107.0, 107.0] and pins(tab, "unstable") == [-180.0, 0.0]
 }
 
@@ -26,6 +26,6 @@ test "touching a cone in the lot puts it on the bench" {
   tab = open_still_lot()
   point_in_lot(tab, hub(tab, "tilly"))
   tab.pointer_down()
-  expect tab.texts(css(".workshop h2")) == ["Tilly"]
+  expect tab.texts(css(".workshop h2")) == ["Tilly likes to lean"]
   expect tab.attribute("Tilly", "aria-pressed") == "true"
 }

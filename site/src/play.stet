@@ -1,6 +1,8 @@
 // The lot as it is now, and the loop that moves it.
+import ./cast { Member }
 import ./keys { arrow }
 import ./lot { Lot }
+import ./rocking { Rocking }
 import ./vector { Vector }
 import ./workshop
 
@@ -40,6 +42,10 @@ pub fn lift_hand(id: Int) { @lot.lift_hand(workshop.cones, id) }
 
 // The browser has taken the pointer away, which isn't a tap.
 pub fn lose_hand(id: Int) { _ = @lot.hands.swap_remove(id) }
+
+pub fn poke(member: Member) { @lot.poke(workshop.cones, member) }
+
+pub fn put_down(member: Member, tilt: F64) { @lot.pose(member).rocking = Rocking { tilt } }
 
 pub fn shove_car() { @lot.shove_car() }
 

@@ -1,6 +1,7 @@
 // A button for each cone, which puts it on the bench.
 import ./cast { Member }
 import ./cone_view { Portrait }
+import ./temper { temper }
 import ./workshop
 
 pub view Roster() {
@@ -20,5 +21,6 @@ view Tile(member: Member) {
   >
     <Portrait cone={@cone} color={member.color} tilt={@cone.lowest_rest()}/>
     <b>{member.title}</b>
+    <small>{temper(@cone).title}</small>
   </button>
 }

@@ -1,17 +1,38 @@
 // The panel in which the chosen cone is studied and changed.
+import icons { Icon }
 import ./bench_view { BenchView }
 import ./design { least_grams, most_grams }
 import ./keys { arrow }
+import ./play
+import ./rests_view { Rests }
+import ./temper { longest_sway, sway_seconds, temper }
 import ./workshop
 
 pub view WorkshopView() {
   <section class="panel workshop" aria-label="Workshop">
-    <header>
-      <h2>{workshop.chosen.title}</h2>
-    </header>
+    <Heading/>
     <BenchView/>
     <Settings/>
+    <Rests/>
   </section>
+}
+
+view Heading() {
+  live seconds = sway_seconds(workshop.cone)
+
+  <header>
+    <hgroup>
+      <h2>"{workshop.chosen.title} " <span>{temper(workshop.cone).story}</span></h2>
+      <p class="sway">
+        if @seconds < longest_sway {
+          "A small sway takes {@seconds.to_fixed(1)} seconds."
+        } else {
+          "A small sway takes over {longest_sway} seconds."
+        }
+      </p>
+    </hgroup>
+    <button on.click={play.poke(workshop.chosen)}><Icon name={icons.pointer}/>"Poke"</button>
+  </header>
 }
 
 view Settings() {

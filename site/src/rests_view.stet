@@ -1,0 +1,32 @@
+// The ways in which the chosen cone can rest. Each is a button that puts it down that way.
+import ./cone_view { Portrait }
+import ./play
+import ./workshop
+
+fn angle_name(tilt: F64) -> Text {
+  degrees = tilt.to_degrees().abs().round_to(1)
+  if degrees == 0.0 { "Upright" } else { "{degrees}° {if tilt < 0.0 { "left" } else { "right" }}" }
+}
+
+pub view Rests() {
+  live rests = workshop.cone.rests()
+  live tipping_count = workshop.cone.marks.count(it => it.kind == :unstable)
+
+  <div class="rests">
+    <h3>"{@rests.size.with_noun("resting mark")}, {@tipping_count.with_noun("tipping point")}"</h3>
+    <ul>
+      for i, rest in @rests key i {
+        <li>
+          <button
+            class="plain"
+            title="Put {workshop.chosen.title} down this way"
+            on.click={play.put_down(workshop.chosen, rest.tilt)}
+          >
+            <Portrait cone={workshop.cone} color={workshop.chosen.color} tilt={rest.tilt}/>
+            {angle_name(rest.tilt)}
+          </button>
+        </li>
+      }
+    </ul>
+  </div>
+}

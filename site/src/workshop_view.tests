@@ -1,0 +1,40 @@
+import test_tabs { css, open_tab, wait }
+import ./helpers { open_still_lot, tilt }
+
+with test_tabs
+
+// Pip's center of weight is 31.3 mm under the hub, and its gyration is 974 mm². So a sway takes
+// 2π √((974 + 28.7²) / (4500 × 31.3)) = 0.71 seconds.
+test "the words about a cone follow its design" {
+  tab = open_tab("/")
+  expect tab.texts(css(".sway")) == ["A small sway takes 0.7 seconds."]
+  expect tab.texts(css(".rests h3")) == ["1 resting mark, 1 tipping point"]
+  expect tab.texts(css(".rests li")) == ["Upright"]
+  tab.type("Heaviness", "40")
+  expect tab.texts(css(".workshop h2")) == ["Pip sways lazily"]
+  expect tab.texts(css(".tile small"))[..3] == ["Lazy", "Lazy", "Sleepy"]
+  expect tab.texts(css(".rests h3")) == ["3 resting marks, 3 tipping points"]
+  expect tab.texts(css(".rests li")) == ["109° left", "Upright", "109° right"]
+}
+
+test "a cone stays in each way of resting that's listed for it" {
+  tab = open_still_lot()
+  tab.click("Brick")
+  names = tab.texts(css(".rests li"))
+  expect names.size == 5
+  for name in names {
+    tab.click(name)
+    wait(3s)
+    (degrees, side) = name.cut_text("° ")
+    expected = if name == "Upright" { 0.0 } else { degrees.to_float() else panic("no angle") }
+    expect tilt(tab, "brick") == if side == "left" { -expected } else { expected }
+  }
+}
+
+test "Poke nudges the chosen cone, and no other" {
+  tab = open_still_lot()
+  tab.click("Dot")
+  tab.click("Poke")
+  wait(150ms)
+  expect tilt(tab, "dot") > 15.0 and tilt(tab, "pip") == 0.0
+}
