@@ -2,6 +2,7 @@
 import icons { Icon }
 import ./bench_view { BenchView }
 import ./design { least_grams, most_grams }
+import ./hills_view { Hills }
 import ./keys { arrow }
 import ./play
 import ./rests_view { Rests }
@@ -13,6 +14,7 @@ pub view WorkshopView() {
     <Heading/>
     <BenchView/>
     <Settings/>
+    <Hills/>
     <Rests/>
   </section>
 }

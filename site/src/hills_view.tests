@@ -1,0 +1,34 @@
+import test_tabs { css, open_tab, wait }
+import ./helpers { numbers, open_still_lot, tilt }
+
+with test_tabs
+
+// The graph has one unit for each degree, and upright is at 192.
+test "the graph's valleys are where Flop lies down, and its ball is in one of them" {
+  tab = open_still_lot()
+  tab.click("Flop")
+  line = numbers(tab, ".skyline", "d")
+  heights = List.filled_by(361, i => -line[2 * i + 1])
+  valleys = List
+    .filled_by(359, i => i + 1)
+    .filter(i => { heights[i - 1] > heights[i] and heights[i] < heights[i + 1] })
+
+  expect valleys.map(i => line[2 * i]) == [192.0 - 107.0, 192.0 + 107.0]
+  expect numbers(tab, ":nth-child(1 of [data-hill=stable])", "transform")[..2] == [85.0, 78.0]
+  expect numbers(tab, ".ball", "transform")[..2] == [299.0, 78.0]
+}
+
+test "the graph of a cone that leans right has its valley on the right" {
+  tab = open_still_lot()
+  tab.click("Tilly")
+  expect numbers(tab, "[data-hill=stable]", "transform")[..2] == [192.0 + tilt(tab, "tilly"), 78.0]
+}
+
+test "the ball rolls as the chosen cone tilts" {
+  tab = open_tab("/")
+  tab.click("Poke")
+  for _ in 0..5 {
+    wait(130ms)
+    expect numbers(tab, ".ball", "transform")[0].is_near(192.0 + tilt(tab, "pip"), 0.02)
+  }
+}
