@@ -1,11 +1,30 @@
 import icons { Icon }
+import widgets/shortcuts
 import ./lot_view { LotView }
 import ./play
 import ./roster_view { Roster }
+import ./workshop
 import ./workshop_view { WorkshopView }
 
+type Command = undo | redo
+
+const commands = [
+  shortcuts.Command { id: Command.undo, label: "Undo", keys: "mod+z" },
+  shortcuts.Command { id: Command.redo, label: "Redo", keys: "mod+shift+z" },
+]
+
+var listener = shortcuts.Listener()
+
+fn press_key(event: KeyEvent) {
+  match @listener.press(event, commands) {
+    some(:undo) => workshop.step_back()
+    some(:redo) => workshop.step_forward()
+    none => play.hold_key(event)
+  }
+}
+
 view Page() {
-  <main on.keydown={play.hold_key(event)} on.keyup={play.release_key(event.key)}>
+  <main on.keydown={press_key(event)} on.keyup={play.release_key(event.key)}>
     <header>
       <h1>"Cones That " <em>"Won’t"</em> " Stay Down"</h1>
       <p class="muted">"Knock them over. Then change what’s inside, and try again."</p>

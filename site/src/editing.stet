@@ -1,4 +1,5 @@
 // The changes that a player can make to a design on the bench.
+import random
 import ./cone { Cone }
 import ./design { Design, Reach, Spoke, spoke_count, spoke_direction }
 import ./vector { Vector }
@@ -64,4 +65,22 @@ fn bend(edit plan: Design, spoke: Spoke, reach: Reach, is_mirrored: Bool) {
 // quite straight.
 pub fn snapped(part: Part, goal: Vector) -> Vector {
   if part == :weight and goal.x.abs() < 3.0 { Vector { y: goal.y } } else { goal }
+}
+
+// A design from a seed. Its spokes stay fairly even and its weight low, so that it usually rocks.
+pub fn surprise(seed: Int, is_mirrored: Bool) -> Design {
+  var rng = random.new(u64(seed))
+  var plan = Design {
+    height: 110 + rng.below(91),
+    grams: 80 + 10 * rng.below(23),
+    weight_x: if is_mirrored { 0 } else { rng.below(41) - 20 },
+    weight_y: rng.below(70) - 15,
+  }
+
+  smallest = design.least_reach + rng.below(24)
+  for spoke in 0..spoke_count {
+    bend(edit plan, spoke, smallest + rng.below(22), is_mirrored)
+  }
+
+  plan
 }

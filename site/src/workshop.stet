@@ -1,12 +1,21 @@
-// The cones as the player has made them.
+// The cones as the player has made them. A change shows at once, but it's only saved, as one step
+// for Undo, when the gesture that makes it is finished.
+import storage
+import extra/undo
 import ./cast { Member, first_design }
 import ./cone { Cone }
 import ./design { Design, Grams }
 import ./editing
 import ./editing { Part }
+import ./garage { Garage }
 import ./vector { Vector }
 
-pub var cones = Member.all.map(member => Cone(first_design(member)))
+live garage = storage.slot("cones", Garage(), on.outside_change: follow_other_tab())
+
+// The designs as they were when the last gesture finished, in the order of `Member.all`.
+var finished = saved_designs()
+pub var history = undo.History<List<Design>>.new()
+pub var cones = @finished.map(design => Cone(design))
 
 // The cone that's on the bench.
 pub var chosen = Member.pip
@@ -18,18 +27,47 @@ pub var is_mirrored = true
 pub data Drag { pointer: Int, part: Part, offset: Vector }
 pub var drag: Drag? = none
 
+fn saved_designs() -> List<Design> { Member.all.map(member => @garage.value.design(member)) }
+
+fn save(member: Member) {
+  design = @finished[Int(member)]
+  @garage.change(it => it.keep(member, design))
+}
+
+// Undo would erase what the other tab did, so the history goes too.
+fn follow_other_tab() {
+  @drag = none
+  @history.clear()
+  @finished = saved_designs()
+  @cones = @finished.map(design => Cone(design))
+}
+
 pub fn choose(member: Member) {
-  if member != @chosen { end_drag() }
+  if member != @chosen { finish() }
   @chosen = member
 }
 
-fn redesign(design: Design) {
+fn preview(design: Design) {
   if design != @cone.design { @cones[Int(@chosen)] = Cone(design) }
+}
+
+pub fn finish() {
+  @drag = none
+  (index, design) = (Int(@chosen), @cone.design)
+  if design == @finished[index] { return }
+  @history.record(@finished)
+  @finished[index] = design
+  save(@chosen)
+}
+
+fn change_to(design: Design) {
+  preview(design)
+  finish()
 }
 
 pub fn start_drag(pointer: Int, point: Vector) {
   part = editing.part_at(@cone, point) else return
-  end_drag()
+  finish()
   @drag = Drag { pointer, part, offset: editing.position(@cone, part) - point }
 }
 
@@ -37,27 +75,48 @@ pub fn continue_drag(pointer: Int, point: Vector) {
   held = @drag else return
   if held.pointer != pointer { return }
   goal = editing.snapped(held.part, point + held.offset)
-  redesign(editing.moved(@cone.design, held.part, goal, @is_mirrored))
+  preview(editing.moved(@cone.design, held.part, goal, @is_mirrored))
 }
 
 pub fn lift_pointer(pointer: Int) {
-  if @drag?.pointer == pointer { end_drag() }
+  if @drag?.pointer == pointer { finish() }
 }
 
-fn end_drag() { @drag = none }
-
 // A button that's let go in another window is never reported.
-task end_drag_on_blur {
+task finish_on_blur {
   loop {
     await Window.wait_for(["blur"])
-    end_drag()
+    finish()
   }
 }
 
 pub fn nudge(part: Part, by: Vector) {
-  redesign(editing.moved(@cone.design, part, editing.position(@cone, part) + by, @is_mirrored))
+  change_to(editing.moved(@cone.design, part, editing.position(@cone, part) + by, @is_mirrored))
 }
 
-pub fn set_grams(grams: Grams) { redesign(Design { ..@cone.design, grams }) }
+pub fn preview_grams(grams: Grams) { preview(Design { ..@cone.design, grams }) }
 
 pub fn set_mirrored(is_on: Bool) { @is_mirrored = is_on }
+
+pub fn reset() { change_to(first_design(@chosen)) }
+
+pub fn surprise() {
+  change_to(editing.surprise(Random.below(1_000_000), @is_mirrored))
+}
+
+pub fn step_back() {
+  finish()
+  if @history.undo(edit @finished) { show_step() }
+}
+
+pub fn step_forward() {
+  finish()
+  if @history.redo(edit @finished) { show_step() }
+}
+
+// A step changes one cone, which goes on the bench so that the player sees what happened.
+fn show_step() {
+  @chosen = Member.all.first_where(it => @cones[Int(it)].design != @finished[Int(it)]) else return
+  preview(@finished[Int(@chosen)])
+  save(@chosen)
+}

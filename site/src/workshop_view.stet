@@ -1,6 +1,7 @@
 // The panel in which the chosen cone is studied and changed.
 import icons { Icon }
 import ./bench_view { BenchView }
+import ./cast { first_design }
 import ./design { least_grams, most_grams }
 import ./hills_view { Hills }
 import ./keys { arrow }
@@ -14,6 +15,7 @@ pub view WorkshopView() {
     <Heading/>
     <BenchView/>
     <Settings/>
+    <Buttons/>
     <Hills/>
     <Rests/>
   </section>
@@ -50,7 +52,8 @@ view Settings() {
         max={most_grams}
         step="10"
         value={@grams}
-        on.input={workshop.set_grams(value)}
+        on.input={workshop.preview_grams(value)}
+        on.change={workshop.finish()}
         on.keydown={if arrow(event.key) is not none { event.stop_propagation() }}
       />
       <output>"{@grams} g"</output>
@@ -64,5 +67,38 @@ view Settings() {
       />
       "Mirror"
     </label>
+  </div>
+}
+
+view Buttons() {
+  <div class="buttons">
+    <button class="small" on.click={workshop.surprise()}>
+      <Icon name={icons.dices}/>"Surprise"
+    </button>
+    <button
+      class="small"
+      disabled={workshop.cone.design == first_design(workshop.chosen)}
+      on.click={workshop.reset()}
+    >
+      <Icon name={icons.rotate_ccw}/>"Reset"
+    </button>
+    <button
+      class="small icon end"
+      aria-label="Undo"
+      title="Undo"
+      disabled={not workshop.history.can_undo()}
+      on.click={workshop.step_back()}
+    >
+      <Icon name={icons.undo_2}/>
+    </button>
+    <button
+      class="small icon"
+      aria-label="Redo"
+      title="Redo"
+      disabled={not workshop.history.can_redo()}
+      on.click={workshop.step_forward()}
+    >
+      <Icon name={icons.redo_2}/>
+    </button>
   </div>
 }
