@@ -1,7 +1,7 @@
 main {
   display: grid;
   grid-template-columns: minmax(0, 1fr) clamp(21rem, 31%, 28rem);
-  grid-template-rows: auto auto auto 1fr;
+  grid-template-rows: auto auto 1fr auto;
   align-items: start;
   gap: 0.75rem 1rem;
   max-width: 100rem;
@@ -9,8 +9,8 @@ main {
   padding: 0.875rem 1.25rem 2rem;
 }
 
-main > * { grid-column: 1 }
-main > :global(.workshop) { grid-area: 1 / 2 / -1 }
+main > :global(.workshop) { grid-area: 1 / 2 / 4 }
+main > :global(.dares) { grid-column: 1 / -1 }
 
 header { display: flex; flex-wrap: wrap; align-items: baseline; gap: 0 1rem }
 h1 { font-size: 1.7rem; font-weight: 800 }

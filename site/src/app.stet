@@ -1,5 +1,7 @@
 import icons { Icon }
 import widgets/shortcuts
+import widgets/toasts
+import ./dares_view { DareList }
 import ./lot_view { LotView }
 import ./play
 import ./roster_view { Roster }
@@ -35,6 +37,8 @@ view Page() {
     </section>
     <Roster/>
     <WorkshopView/>
+    <DareList/>
+    <toasts.ToastList/>
   </main>
 }
 

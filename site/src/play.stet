@@ -1,8 +1,10 @@
 // The lot as it is now, and the loop that moves it.
 import ./cast { Member }
+import ./dares { met_in_lot }
 import ./keys { arrow }
 import ./lot { Lot }
 import ./rocking { Rocking }
+import ./stars
 import ./vector { Vector }
 import ./workshop
 
@@ -19,6 +21,7 @@ task run {
   loop {
     now = await Window.next_frame()
     @lot.advance(workshop.cones, min(now - last_frame, longest_frame_ms) / 1000.0)
+    stars.award(met_in_lot(@lot))
     last_frame = now
   }
 }

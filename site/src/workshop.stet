@@ -4,10 +4,12 @@ import storage
 import extra/undo
 import ./cast { Member, first_design }
 import ./cone { Cone }
+import ./dares { met_by_cone }
 import ./design { Design, Grams }
 import ./editing
 import ./editing { Part }
 import ./garage { Garage }
+import ./stars
 import ./vector { Vector }
 
 live garage = storage.slot("cones", Garage(), on.outside_change: follow_other_tab())
@@ -58,6 +60,7 @@ pub fn finish() {
   @history.record(@finished)
   @finished[index] = design
   save(@chosen)
+  stars.award(met_by_cone(@chosen, @cone))
 }
 
 fn change_to(design: Design) {

@@ -1,0 +1,30 @@
+import test_tabs { css, open_tab, wait }
+import ./cast { Member }
+
+with test_tabs
+
+test "waking Flop up wins a star, which is announced once and then kept" {
+  tab = open_tab("/")
+  expect tab.texts(css(".dares h2")) == ["Dares 0 of 6"]
+  tab.click("Flop")
+  tab.type("Heaviness", "300")
+  for _ in 0..16 { tab.press_in("Weight", "shift+down") }
+  expect tab.texts(css(".toast")) == ["You won a star: Wake up, Flop! ×"]
+  tab.click("Reset")
+  tab.reload()
+  expect tab.texts(css(".won b")) == ["Wake up, Flop"]
+}
+
+test "laying every cone down wins the strike and the nap" {
+  tab = open_tab("/")
+  tab.set_frame_rate(20)
+  for member in Member.all {
+    tab.click(member.title)
+    tab.type("Heaviness", "20")
+    tab.click(css(".rests li:last-child button"))
+  }
+
+  wait(5s)
+  expect tab.texts(css(".won b")) == ["Strike", "Nap time"]
+  expect tab.texts(css(".dares h2")) == ["Dares 2 of 6"]
+}
