@@ -5,6 +5,7 @@ import ./dares_view { DareList }
 import ./lot_view { LotView }
 import ./play
 import ./roster_view { Roster }
+import ./sound
 import ./workshop
 import ./workshop_view { WorkshopView }
 
@@ -51,5 +52,14 @@ view Toolbar() {
     <p class="muted">
       "Or drag the car, or use the arrow keys. Tap a cone, pull it by its top, or carry it by its base."
     </p>
+    <button
+      class="icon"
+      aria-label="Sound"
+      title="Sound"
+      aria-pressed={not sound.is_muted}
+      on.click={sound.toggle()}
+    >
+      <Icon name={if sound.is_muted { icons.volume_x } else { icons.volume_2 }}/>
+    </button>
   </div>
 }

@@ -1,4 +1,4 @@
-import test_tabs { css, open_tab, wait }
+import test_tabs { becomes_true, css, open_tab, wait }
 import ./helpers { hub, tilt }
 
 with test_tabs
@@ -14,4 +14,21 @@ test "the cones wobble as the page opens, and each settles in its own way" {
 
   // Pip's spot is 232 + 0.6 × 685 down the picture, and its base is 60 deep.
   expect hub(tab, "pip").y == 583.0
+}
+
+test "a hit shows a burst for a moment" {
+  tab = open_tab("/")
+  expect tab.count(css(".burst")) == 0
+  tab.click("Shove the car")
+  expect becomes_true(1s, () => tab.count(css(".burst")) > 0)
+  wait(5s)
+  expect tab.count(css(".burst")) == 0
+}
+
+test "the sound stays off after a reload" {
+  tab = open_tab("/")
+  expect tab.attribute("Sound", "aria-pressed") == "true"
+  tab.click("Sound")
+  tab.reload()
+  expect tab.attribute("Sound", "aria-pressed") == "false"
 }

@@ -18,16 +18,17 @@ fn way_apart(gap: Vector) -> Vector {
   if gap == Vector {} { Vector { x: 1.0 } } else { gap.with_length(1.0) }
 }
 
-pub fn car_meets_cone(edit toy: Car, cone: Cone, edit pose: Pose) {
+// Returns how fast they met, which is 0 if they didn't.
+pub fn car_meets_cone(edit toy: Car, cone: Cone, edit pose: Pose) -> F64 {
   gap = pose.spot - toy.nearest_to(pose.spot)
   overlap = car.radius + cone.design.brim_radius() - gap.length()
-  if overlap <= 0.0 { return }
+  if overlap <= 0.0 { return 0.0 }
   push = way_apart(gap)
   pose.spot += push * (overlap * 0.8)
   toy.spot -= push * (overlap * 0.2)
 
   speed = (toy.velocity - pose.velocity).dot(push)
-  if speed <= 0.0 { return }
+  if speed <= 0.0 { return 0.0 }
 
   // The nose works like a plow, which throws cones aside and doesn't herd them all along.
   ahead = toy.velocity.with_length(1.0)
@@ -36,21 +37,24 @@ pub fn car_meets_cone(edit toy: Car, cone: Cone, edit pose: Pose) {
   toy.velocity -= push * (speed * 0.07)
   pose.knock(cone, speed * spin_per_speed * tipping_share(push))
   pose.toss(speed * 0.3)
+  speed
 }
 
-pub fn cones_meet(one: Cone, edit first: Pose, other: Cone, edit second: Pose) {
+// Returns how fast they met, which is 0 if they didn't.
+pub fn cones_meet(one: Cone, edit first: Pose, other: Cone, edit second: Pose) -> F64 {
   gap = second.spot - first.spot
   overlap = one.design.brim_radius() + other.design.brim_radius() - gap.length()
-  if overlap <= 0.0 { return }
+  if overlap <= 0.0 { return 0.0 }
   push = way_apart(gap)
   first.spot -= push * (overlap / 2.0)
   second.spot += push * (overlap / 2.0)
 
   speed = (first.velocity - second.velocity).dot(push)
-  if speed <= 0.0 { return }
+  if speed <= 0.0 { return 0.0 }
   first.velocity -= push * (speed * 0.7)
   second.velocity += push * (speed * 0.7)
   spin = speed * spin_per_speed * tipping_share(push)
   first.knock(one, -spin * 0.3)
   second.knock(other, spin * 0.7)
+  speed
 }

@@ -10,7 +10,12 @@ import ./rocking { Rocking, tick }
 import ./vector { Vector }
 
 const poke_spin = 5.0
+const softest_bonk = 200.0
 const path_half_width = 105.0
+
+// A hit that's still showing its burst. Its strength runs from 0 to 1, and its age is in seconds.
+pub data Bonk { key member: Member, spot: Vector, strength: F64, age: F64 = 0.0 }
+pub const bonk_seconds = 0.3
 
 pub data Lot {
   poses: List<Pose>,
@@ -19,6 +24,7 @@ pub data Lot {
   hands: Map<Int, Hand> = Map(),
   // The way that the arrow keys are pushing the car.
   steering: Vector = Vector {},
+  bonks: List<Bonk> = [],
 }
 
 // Each cone is put down on its parking spot a little crooked, so that it shows what it's like.
@@ -35,6 +41,7 @@ pub fn Lot.pose(self, member: Member) -> edit Pose { @poses[Int(member)] }
 
 pub fn Lot.is_still(self) -> Bool {
   @hands.is_empty()
+    and @bonks.is_empty()
     and @steering == Vector {}
     and @car.is_still()
     and @poses.all(it => it.is_still())
@@ -116,6 +123,9 @@ fn Lot.damage(self, way: Vector) -> F64 {
 }
 
 pub fn Lot.advance(edit self, cones: [Cone], seconds: F64) {
+  for edit bonk in @bonks { bonk.age += seconds }
+  @bonks.retain(bonk => bonk.age < bonk_seconds)
+
   ticks = (seconds / tick).ceil()
   for _ in 0..ticks.to_int_clamped() {
     @push_things(cones, seconds / ticks)
@@ -137,9 +147,17 @@ fn Lot.push_things(edit self, cones: [Cone], seconds: F64) {
 
 fn Lot.collide(edit self, cones: [Cone]) {
   for i, cone in cones {
-    bumps.car_meets_cone(edit @car, cone, edit @poses[i])
+    var speed = bumps.car_meets_cone(edit @car, cone, edit @poses[i])
     for j in 0..i {
-      bumps.cones_meet(cone, edit @poses[i], cones[j], edit @poses[..i][j])
+      speed = max(speed, bumps.cones_meet(cone, edit @poses[i], cones[j], edit @poses[..i][j]))
     }
+
+    if speed > softest_bonk { @add_bonk(Member.all[i], speed) }
   }
+}
+
+// A cone that's being pushed along is hit at every tick, so it only has one bonk at a time.
+fn Lot.add_bonk(edit self, member: Member, speed: F64) {
+  if @bonks.any(bonk => bonk.member == member) { return }
+  @bonks.push(Bonk { member, spot: @pose(member).spot, strength: min(speed / 1200.0, 1.0) })
 }

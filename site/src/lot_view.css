@@ -3,3 +3,4 @@
 .cone { cursor: grab }
 .lot:active, .lot:active .cone { cursor: grabbing }
 .ring { fill: none; stroke: white; stroke-width: 6; stroke-dasharray: 14 13; stroke-linecap: round }
+.burst { stroke: #ffe86b; stroke-width: 8; stroke-linecap: round; pointer-events: none }

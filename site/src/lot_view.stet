@@ -4,6 +4,7 @@ import ./cast { Member }
 import ./cone { Cone }
 import ./cone_view { Face, RestingMarks, Shell, mood }
 import ./ground
+import ./lot { Bonk, bonk_seconds }
 import ./play
 import ./pose { Pose }
 import ./scenery { Scenery }
@@ -35,7 +36,23 @@ pub view LotView() {
         :cone(member) => <StandingCone member={member}/>
       }
     }
+    for bonk in play.lot.bonks { <Burst bonk={bonk}/> }
   </svg>
+}
+
+view Burst(bonk: Bonk) {
+  live progress = bonk.age / bonk_seconds
+  live size = (0.5 + bonk.strength) * (0.6 + @progress)
+
+  <g
+    class="burst"
+    transform="translate({(ground.to_picture(bonk.spot) - Vector { y: 70.0 }).svg()}) scale({@size})"
+    opacity={1.0 - @progress * @progress}
+  >
+    for ray in 0..7 {
+      <path d="M 0 -46 v -20" transform="rotate({ray * 360 / 7})"/>
+    }
+  </g>
 }
 
 view Shadow(member: Member) {

@@ -4,6 +4,7 @@ import ./dares { met_in_lot }
 import ./keys { arrow }
 import ./lot { Lot }
 import ./rocking { Rocking }
+import ./sound
 import ./stars
 import ./vector { Vector }
 import ./workshop
@@ -21,8 +22,17 @@ task run {
   loop {
     now = await Window.next_frame()
     @lot.advance(workshop.cones, min(now - last_frame, longest_frame_ms) / 1000.0)
+    sound_new_bonks()
     stars.award(met_in_lot(@lot))
     last_frame = now
+  }
+}
+
+// A taller cone has a lower note.
+fn sound_new_bonks() {
+  for bonk in @lot.bonks {
+    height = F64(workshop.cones[Int(bonk.member)].design.height)
+    if bonk.age == 0.0 { sound.knock(48_000.0 / height, bonk.strength) }
   }
 }
 
