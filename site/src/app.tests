@@ -1,5 +1,5 @@
 import test_tabs { becomes_true, css, open_tab, wait }
-import ./helpers { hub, tilt }
+import ./helpers { car, hub, numbers, tilt }
 
 with test_tabs
 
@@ -31,4 +31,31 @@ test "the sound stays off after a reload" {
   tab.click("Sound")
   tab.reload()
   expect tab.attribute("Sound", "aria-pressed") == "false"
+}
+
+test "Tidy up puts the car and the cones back" {
+  tab = open_tab("/")
+  (car_start, pip_start) = (car(tab), hub(tab, "pip"))
+  tab.click("Shove the car")
+  wait(1s)
+  expect car(tab) != car_start
+  tab.click("Tidy up")
+  expect car(tab) == car_start and hub(tab, "pip") == pip_start
+}
+
+test "X-ray shows the weight inside each cone" {
+  tab = open_tab("/")
+  expect tab.count(css(".hidden-weight")) == 0
+  tab.click("X-ray")
+  expect tab.count(css(".hidden-weight")) == 8
+  expect numbers(tab, "[data-cone=tilly] .hidden-weight", "cx") == [11.0]
+  expect numbers(tab, "[data-cone=flop] .hidden-weight", "cy") == [-55.0]
+}
+
+test "on a phone, the page fits, and the lot stays in sight above the bench" {
+  tab = open_tab("/")
+  tab.resize(360, 740)
+  expect not tab.overflows_horizontally(css("html"))
+  tab.click("Surprise")
+  expect tab.bounding_box(css(".lot")).y == 0.0
 }

@@ -11,4 +11,4 @@
 .center-disc { fill: #ffd94a; stroke: var(--ink); stroke-width: 1.5 }
 .center-quarters { fill: var(--ink) }
 .hint { text-anchor: end; font-weight: 600 }
-text { fill: var(--muted-foreground); font-size: 11.5px; dominant-baseline: central }
+text { fill: var(--muted-foreground); font-size: 10.5px; dominant-baseline: central }

@@ -5,9 +5,9 @@ import ./knobs_view { Knobs, Tracks }
 import ./vector { Vector }
 import ./workshop
 
-const corner = Vector { x: -190.0, y: -228.0 }
-const width = 380.0
-const height = 346.0
+const corner = Vector { x: -170.0, y: -230.0 }
+const width = 340.0
+const height = 348.0
 
 fn point_of(event: PointerEvent) -> Vector {
   corner + Vector { x: event.x, y: event.y } * (width / event.width)

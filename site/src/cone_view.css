@@ -7,3 +7,5 @@
 .eyes { stroke: var(--ink); stroke-width: 8 }
 .mouth { fill: none; stroke: var(--ink); stroke-width: 3 }
 .rest-dot { fill: var(--rest); stroke: white; stroke-width: 3 }
+.x-ray { fill: #10203f; fill-opacity: 0.68; stroke: #a6ecff; stroke-width: 3; stroke-linejoin: round }
+.hidden-weight { fill: #e6faff }

@@ -59,6 +59,11 @@ pub view Face(outline: Outline, mood: Mood) {
   </g>
 }
 
+pub view XRay(cone: Cone) {
+  <path class="x-ray" d={curve.path(cone.outline.curves())}/>
+  <circle class="hidden-weight" cx={cone.weight.x} cy={cone.weight.y} r={cone.design.weight_radius()}/>
+}
+
 pub view RestingMarks(cone: Cone) {
   for i, mark in cone.rests() key i {
     <circle class="rest-dot" cx={mark.position.x} cy={mark.position.y} r="7"/>

@@ -4,3 +4,12 @@
 .lot:active, .lot:active .cone { cursor: grabbing }
 .ring { fill: none; stroke: white; stroke-width: 6; stroke-dasharray: 14 13; stroke-linecap: round }
 .burst { stroke: #ffe86b; stroke-width: 8; stroke-linecap: round; pointer-events: none }
+.snore { fill: none; stroke: white; stroke-width: 5; stroke-linecap: round; stroke-linejoin: round }
+
+@media (prefers-reduced-motion: no-preference) {
+  .snore { animation: drift-up 1.2s ease-out }
+}
+
+@keyframes drift-up {
+  from { opacity: 0; translate: -10px 30px }
+}

@@ -2,7 +2,7 @@
 import ./car_view { CarView }
 import ./cast { Member }
 import ./cone { Cone }
-import ./cone_view { Face, RestingMarks, Shell, mood }
+import ./cone_view { Face, RestingMarks, Shell, XRay, mood }
 import ./ground
 import ./lot { Bonk, bonk_seconds }
 import ./play
@@ -15,7 +15,7 @@ fn point_of(event: PointerEvent) -> Vector {
   Vector { x: event.x, y: event.y } * (ground.width / event.width)
 }
 
-pub view LotView() {
+pub view LotView(shows_weights: Bool) {
   live things = play.lot.back_to_front()
 
   <svg
@@ -33,7 +33,7 @@ pub view LotView() {
     for thing in @things key thing {
       match thing {
         :car => <CarView car={play.lot.car}/>
-        :cone(member) => <StandingCone member={member}/>
+        :cone(member) => <ParkedCone member={member} shows_weight={shows_weights}/>
       }
     }
     for bonk in play.lot.bonks { <Burst bonk={bonk}/> }
@@ -75,7 +75,7 @@ view Shadow(member: Member) {
   }
 }
 
-view StandingCone(member: Member) {
+view ParkedCone(member: Member, shows_weight: Bool) {
   live cone = workshop.cones[Int(member)]
   live pose = play.lot.pose(member)
   live feeling = mood(@pose.rocking)
@@ -83,8 +83,14 @@ view StandingCone(member: Member) {
   <g class="cone" data-cone={member.name} transform={placement(@cone, @pose)}>
     <Shell outline={@cone.outline} color={member.color}/>
     <Face outline={@cone.outline} mood={@feeling}/>
+    if shows_weight { <XRay cone={@cone}/> }
     <RestingMarks cone={@cone}/>
   </g>
+  if @feeling == :asleep {
+    <g transform="translate({@pose.hub(@cone).svg()})">
+      <path class="snore" d="M 14 -84 h 16 l -16 18 h 16 M 42 -118 h 22 l -22 25 h 22"/>
+    </g>
+  }
 }
 
 fn placement(cone: Cone, pose: Pose) -> Text {

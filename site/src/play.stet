@@ -60,6 +60,8 @@ pub fn poke(member: Member) { @lot.poke(workshop.cones, member) }
 
 pub fn put_down(member: Member, tilt: F64) { @lot.pose(member).rocking = Rocking { tilt } }
 
+pub fn tidy_up() { @lot = Lot { ..Lot(), steering: @lot.steering } }
+
 pub fn shove_car() { @lot.shove_car() }
 
 pub fn hold_key(event: KeyEvent) {
