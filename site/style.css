@@ -1,6 +1,6 @@
 @import "stet/look";
 
-@palette { color: #e8540c; gray: warm }
+@palette { color: #e8540c; gray: cool }
 
 :root {
   --radius: 14px;

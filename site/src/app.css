@@ -4,17 +4,20 @@ main {
   grid-template-rows: auto auto 1fr auto;
   align-items: start;
   gap: 0.75rem 1rem;
-  max-width: 100rem;
+  /* In a wide, low window, the lot and its buttons still have to fit. */
+  max-width: clamp(64rem, 168vh, 110rem);
   margin: auto;
   padding: 0.875rem 1.25rem 2rem;
 }
 
 main > :global(.workshop) { grid-area: 1 / 2 / 4 }
-main > :global(.dares) { grid-column: 1 / -1 }
+main > :global(.dares), footer { grid-column: 1 / -1 }
 
 header { display: flex; flex-wrap: wrap; align-items: baseline; gap: 0 1rem }
 h1 { font-size: 1.7rem; font-weight: 800 }
 h1 em { display: inline-block; color: var(--primary-text); font-style: normal; rotate: -5deg }
+
+footer { max-width: 52rem; padding-inline: 0.25rem; font-size: 0.85rem }
 
 @media (width < 58rem) {
   main { display: flex; flex-direction: column; align-items: stretch; padding: 0.75rem 0.625rem 2rem }

@@ -34,6 +34,12 @@ view Page() {
     <Roster/>
     <WorkshopView/>
     <DareList/>
+    <footer class="muted">
+      <b>"Why do they get up? "</b>
+      "A cone is pulled whichever way lowers its center of weight. It can rest only where a small tilt "
+      "either way would lift that center, and that’s where it gets a green mark. Between each green "
+      "mark and the next there’s one red tipping point, just as there’s a hill between two valleys."
+    </footer>
     <toasts.ToastList/>
   </main>
 }

@@ -1,13 +1,13 @@
 // The chosen cone, cut open and held upright on graph paper.
-import ./cone { Mark }
+import ./cone { Cone, Mark }
 import ./curve
 import ./knobs_view { Knobs, Tracks }
 import ./vector { Vector }
 import ./workshop
 
-const corner = Vector { x: -170.0, y: -230.0 }
+const corner = Vector { x: -170.0, y: -228.0 }
 const width = 340.0
-const height = 348.0
+const height = 352.0
 
 fn point_of(event: PointerEvent) -> Vector {
   corner + Vector { x: event.x, y: event.y } * (width / event.width)
@@ -32,7 +32,7 @@ pub view BenchView() {
       <path class="bowl" d={curve.path(@cone.outline.base)}/>
     </g>
     <Tracks/>
-    for i, mark in @cone.marks key i { <Pin mark={mark} center={@cone.center}/> }
+    for i, mark in @cone.marks key i { <Pin mark={mark} cone={@cone}/> }
     <Knobs cone={@cone}/>
     <g class="center" transform="translate({@cone.center.svg()})"><CenterSign/></g>
     <Legend/>
@@ -53,17 +53,22 @@ view Paper() {
 }
 
 // The dotted line is the one that hangs straight down when the cone is balanced at this mark.
-view Pin(mark: Mark, center: Vector) {
+view Pin(mark: Mark, cone: Cone) {
+  // A pin in a dent is longer, so that it clears the ground's line. The two kinds also stand at
+  // different heights, so that neighbors don't hide each other.
+  live dent = cone.lift(mark.tilt).height - (mark.position - cone.center).length()
+  live length = @dent + if mark.kind == :stable { 28.0 } else { 15.0 }
+
   if mark.kind == :stable {
-    <path class="plumb" d="M {center.svg()} L {mark.position.svg()}"/>
+    <path class="plumb" d="M {cone.center.svg()} L {mark.position.svg()}"/>
   }
   <g
     class="pin"
     data-kind={mark.kind.name}
     transform="translate({mark.position.svg()}) rotate({(-mark.tilt).to_degrees().to_fixed(2)})"
   >
-    <path d="M 0 0 V 17"/>
-    <g transform="translate(0 20)">
+    <path d="M 0 0 V {@length}"/>
+    <g transform="translate(0 {@length})">
       if mark.kind == :stable { <RestSign/> } else { <TippingSign/> }
     </g>
   </g>

@@ -61,7 +61,12 @@ pub view Face(outline: Outline, mood: Mood) {
 
 pub view XRay(cone: Cone) {
   <path class="x-ray" d={curve.path(cone.outline.curves())}/>
-  <circle class="hidden-weight" cx={cone.weight.x} cy={cone.weight.y} r={cone.design.weight_radius()}/>
+  <circle
+    class="hidden-weight"
+    cx={cone.weight.x}
+    cy={cone.weight.y}
+    r={cone.design.weight_radius()}
+  />
 }
 
 pub view RestingMarks(cone: Cone) {

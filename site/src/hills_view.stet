@@ -49,7 +49,7 @@ pub view Hills() {
     role="img"
     aria-label="The height of the center of weight at each tilt"
   >
-    <text x="192" y="14">"How high the center of weight is"</text>
+    <text x="192" y="16">"How high the center of weight is"</text>
     <path class="land" d="{@line} V 92 H {left} Z"/>
     <path class="skyline" d={@line}/>
     for i, mark in @cone.marks key i {

@@ -42,7 +42,7 @@ pub view LotView(shows_weights: Bool) {
 
 view Burst(bonk: Bonk) {
   live progress = bonk.age / bonk_seconds
-  live size = (0.5 + bonk.strength) * (0.6 + @progress)
+  live size = (0.6 + 0.5 * bonk.strength) * (0.6 + @progress)
 
   <g
     class="burst"

@@ -1,10 +1,11 @@
 .rests { padding: 0.625rem 1rem 0.875rem; border-top: 1px solid var(--border) }
 h3 { margin: 0 0 0.375rem; font-size: 0.9rem }
-ul { display: flex; flex-wrap: wrap; gap: 0.25rem; margin: 0; padding: 0; list-style: none }
-li { flex: 0 1 4.1rem; margin: 0 }
+ul { display: grid; grid-template-columns: repeat(5, minmax(0, 1fr)); gap: 0.25rem; margin: 0; padding: 0; list-style: none }
+li { display: flex; margin: 0 }
 
 button {
   display: grid;
+  align-content: start;
   justify-items: center;
   gap: 0;
   width: 100%;
@@ -12,7 +13,8 @@ button {
   border-radius: 10px;
   background: var(--paper);
   font-size: 0.68rem;
-  white-space: nowrap;
+  line-height: 1.2;
+  text-align: center;
 }
 
 button:hover { background: var(--paper-line) }

@@ -1,6 +1,7 @@
 .toolbar { display: flex; flex-wrap: wrap; align-items: center; gap: 0.375rem; padding: 0.625rem 0.75rem }
 p { flex: 1 1 10rem; margin: 0 0.375rem; font-size: 0.8rem; line-height: 1.3 }
 .primary { min-height: 2.6rem; padding-inline: 1.1rem; font-size: 1rem; font-weight: 700 }
+[aria-pressed="true"]:not(.icon) { background: #10203f; color: #a6ecff; box-shadow: 0 0 0 2px #a6ecff }
 
 @media (width < 40rem) {
   .toolbar { padding: 0.25rem 0; border-radius: 0 }
@@ -12,5 +13,5 @@ p { flex: 1 1 10rem; margin: 0 0.375rem; font-size: 0.8rem; line-height: 1.3 }
 /* On a phone the lot stays at the top, so that a change on the bench can be seen to work. */
 @media (width < 40rem) and (height > 38rem) {
   .stage { display: contents }
-  .stage :global(.lot) { position: sticky; z-index: 1; top: 0; width: calc(100% + 1.25rem); max-width: none; margin-inline: -0.625rem }
+  .stage :global(.lot) { position: sticky; z-index: 2; top: 0; width: calc(100% + 1.25rem); max-width: none; margin-inline: -0.625rem }
 }

@@ -13,7 +13,10 @@ import ./workshop
 pub view WorkshopView() {
   <section class="panel workshop" aria-label="Workshop">
     <Heading/>
-    <BenchView/>
+    <div class="bench-frame">
+      <BenchView/>
+      <button on.click={play.poke(workshop.chosen)}><Icon name={icons.pointer}/>"Poke"</button>
+    </div>
     <Settings/>
     <Buttons/>
     <Hills/>
@@ -25,17 +28,14 @@ view Heading() {
   live seconds = sway_seconds(workshop.cone)
 
   <header>
-    <hgroup>
-      <h2>"{workshop.chosen.title} " <span>{temper(workshop.cone).story}</span></h2>
-      <p class="sway">
-        if @seconds < longest_sway {
-          "A small sway takes {@seconds.to_fixed(1)} seconds."
-        } else {
-          "A small sway takes over {longest_sway} seconds."
-        }
-      </p>
-    </hgroup>
-    <button on.click={play.poke(workshop.chosen)}><Icon name={icons.pointer}/>"Poke"</button>
+    <h2>"{workshop.chosen.title} " <span>{temper(workshop.cone).story}</span></h2>
+    <p class="sway muted">
+      if @seconds < longest_sway {
+        "A small sway takes {@seconds.to_fixed(1)} seconds."
+      } else {
+        "A small sway takes over {longest_sway} seconds."
+      }
+    </p>
   </header>
 }
 
