@@ -10,9 +10,11 @@ h2 span { color: var(--primary-text); font-size: 0.95rem; font-weight: 600 }
 .bench-frame button { position: absolute; z-index: 1; right: 0.625rem; bottom: 0.625rem }
 
 /* A finger on the bench can't scroll the page, so these strips beside the cone let it. */
-.bench-frame::before, .bench-frame::after { position: absolute; inset-block: 0; width: 18%; content: "" }
-.bench-frame::before { left: 0 }
-.bench-frame::after { right: 0 }
+@media (any-pointer: coarse) {
+  .bench-frame::before, .bench-frame::after { position: absolute; inset-block: 0; width: 18%; content: "" }
+  .bench-frame::before { left: 0 }
+  .bench-frame::after { right: 0 }
+}
 
 .settings { display: flex; align-items: center; gap: 1rem; padding: 0.5rem 1rem }
 .grams { display: flex; flex: 1; align-items: center; gap: 0.5rem }
