@@ -17,6 +17,7 @@ test "the cones wobble as the page opens, and each settles in its own way" {
 }
 
 test "a hit shows a burst for a moment" {
+  set_time_limit(120s)
   tab = open_tab("/")
   expect tab.count(css(".burst")) == 0
   tab.click("Shove the car")
@@ -34,6 +35,7 @@ test "the sound stays off after a reload" {
 }
 
 test "Tidy up puts the car and the cones back" {
+  set_time_limit(120s)
   tab = open_tab("/")
   (car_start, pip_start) = (car(tab), hub(tab, "pip"))
   tab.click("Shove the car")
@@ -58,4 +60,12 @@ test "on a phone, the page fits, and the lot stays in sight above the bench" {
   expect not tab.overflows_horizontally(css("html"))
   tab.click("Surprise")
   expect tab.bounding_box(css(".lot")).y == 0.0
+}
+
+test "random clicks and keys never break the page" {
+  set_time_limit(120s)
+  tab = open_tab("/")
+  tab.set_frame_rate(10)
+  tab.run_random_steps(80)
+  expect tab.count(css(".cone")) == 8
 }

@@ -1,4 +1,6 @@
-import test_tabs { css, open_tab }
+import json
+import test_tabs { BrowserTab, css, open_tab }
+import ./design { Design }
 import ./helpers { hub, numbers, open_still_lot, pins, point_in_lot }
 
 with test_tabs
@@ -28,4 +30,72 @@ test "touching a cone in the lot puts it on the bench" {
   tab.pointer_down()
   expect tab.texts(css(".workshop h2")) == ["Tilly likes to lean"]
   expect tab.attribute("Tilly", "aria-pressed") == "true"
+}
+
+// Many points along the outline that the bench has drawn, found from its path alone.
+fn drawn_outline(tab: BrowserTab) -> List<Vector> {
+  controls = numbers(tab, ".cutaway", "d").chunks(2).map(it => Vector { x: it[0], y: it[1] })
+  var points = List<Vector>()
+  for start in 0..controls.size - 1 by 3 {
+    for i in 0..200 {
+      t = F64(i) / 200.0
+      var row = controls[start..start + 4].map(it => it)
+      for size in reverse 1..4 {
+        for j in 0..size { row[j] += (row[j + 1] - row[j]) * t }
+      }
+
+      points.push(row[0])
+    }
+  }
+
+  points
+}
+
+// The whole degrees at which the drawn center of weight is lower than at both neighbors, or with a
+// `sign` of -1, higher.
+fn drawn_turns(tab: BrowserTab, sign: F64) -> List<F64> {
+  (outline, center) = (drawn_outline(tab), numbers(tab, ".center", "transform"))
+  heights = List.filled_by(362, i => {
+    angle = F64(i - 181).to_radians()
+    var lowest = 0.0
+    for point in outline {
+      lowest =
+        max(lowest, (point.x - center[0]) * angle.sin() + (point.y - center[1]) * angle.cos())
+    }
+
+    lowest * sign
+  })
+
+  var turns = List<F64>()
+  for i in 1..=360 {
+    if heights[i - 1] > heights[i] and heights[i] < heights[i + 1] { turns.push(F64(i - 181)) }
+  }
+
+  turns
+}
+
+test "the pins are at every valley and hilltop of the shape that's drawn, and nowhere else" {
+  design = each(
+    Design { reaches: [70, 50, 80, 66, 44], height: 120, grams: 90, weight_x: -14, weight_y: 8 },
+    Design { reaches: [45, 84, 40, 80, 60], height: 200, grams: 300, weight_x: 30, weight_y: 30 },
+    Design { reaches: [84, 56, 44, 56, 84], height: 100, grams: 20, weight_x: 9, weight_y: -30 },
+  )
+  tab = open_tab("/")
+  tab.store(:local, "cones", `{"designs":{"pip":` + json.encode(design) + "}}")
+  tab.reload()
+  for (kind, sign) in [("stable", 1.0), ("unstable", -1.0)] {
+    (marked, expected) = (pins(tab, kind), drawn_turns(tab, sign))
+    expect marked.size == expected.size and marked.size > 1
+    for i, angle in marked { expect angle.is_near(expected[i], 1.0) }
+  }
+
+  // The lot shows the same resting marks.
+  count = pins(tab, "stable").size
+  expect tab.count(css("[data-cone=pip] .rest-dot")) == count
+  for i in 1..=count {
+    dot = "[data-cone=pip] :nth-child({i} of .rest-dot)"
+    pin = numbers(tab, ":nth-child({i} of .pin[data-kind=stable])", "transform")
+    expect numbers(tab, dot, "cx")[0].is_near(pin[0], 0.01)
+    expect numbers(tab, dot, "cy")[0].is_near(pin[1], 0.01)
+  }
 }

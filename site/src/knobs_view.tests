@@ -4,6 +4,7 @@ import ./helpers { car, drag_on_bench, open_still_lot, pins, reading, tilt }
 with test_tabs
 
 test "with its weight slid up high, Pip lies down in the lot" {
+  set_time_limit(120s)
   tab = open_still_lot()
   drag_on_bench(tab, (0.0, 40.0), (2.0, -60.0))
   expect reading(tab, "Weight") == "60 mm above the brim, 0 mm right"

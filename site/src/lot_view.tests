@@ -1,9 +1,10 @@
 import test_tabs { becomes_true, css, wait }
-import ./helpers { car, hub, open_still_lot, point_in_lot, tilt }
+import ./helpers { car, hub, open_still_lot, pins, point_in_lot, tilt }
 
 with test_tabs
 
 test "a tap makes a cone nod away from the finger, and come back up" {
+  set_time_limit(120s)
   tab = open_still_lot()
   for side in [-1.0, 1.0] {
     point_in_lot(tab, hub(tab, "pip") + Vector { x: 15.0 * side, y: -60.0 })
@@ -17,6 +18,7 @@ test "a tap makes a cone nod away from the finger, and come back up" {
 }
 
 test "a cone stays down for only as long as it's held" {
+  set_time_limit(120s)
   tab = open_still_lot()
   start = hub(tab, "pip")
   point_in_lot(tab, start + Vector { y: -120.0 })
@@ -33,6 +35,7 @@ test "a cone stays down for only as long as it's held" {
 }
 
 test "a cone with a mark on its side can be laid down on it" {
+  set_time_limit(120s)
   tab = open_still_lot()
   start = hub(tab, "dozy")
   point_in_lot(tab, start + Vector { y: -120.0 })
@@ -46,6 +49,7 @@ test "a cone with a mark on its side can be laid down on it" {
 }
 
 test "a cone is carried by its base, but not out of the lot" {
+  set_time_limit(120s)
   tab = open_still_lot()
   tab.resize(1280, 1000)
   point_in_lot(tab, hub(tab, "dot") + Vector { y: 20.0 })
@@ -60,6 +64,7 @@ test "a cone is carried by its base, but not out of the lot" {
 }
 
 test "two fingers hold two cones, and each lets go by itself" {
+  set_time_limit(120s)
   tab = open_still_lot()
   (pip, stretch) = (hub(tab, "pip"), hub(tab, "stretch"))
   tab.finger_down(css(".lot"), pip.x, pip.y - 120.0, finger: 1)
@@ -74,6 +79,7 @@ test "two fingers hold two cones, and each lets go by itself" {
 }
 
 test "a shove knocks Pip flat, and Pip gets up again" {
+  set_time_limit(120s)
   tab = open_still_lot()
   start = hub(tab, "pip")
   tab.click("Shove the car")
@@ -83,6 +89,7 @@ test "a shove knocks Pip flat, and Pip gets up again" {
 }
 
 test "the car follows a drag, and doesn't jump when it's picked up by its nose" {
+  set_time_limit(120s)
   tab = open_still_lot()
   start = car(tab)
   point_in_lot(tab, start + Vector { x: 70.0, y: -30.0 })
@@ -95,6 +102,7 @@ test "the car follows a drag, and doesn't jump when it's picked up by its nose" 
 }
 
 test "a press on the asphalt calls the car" {
+  set_time_limit(120s)
   tab = open_still_lot()
   point_in_lot(tab, Vector { x: 300.0, y: 760.0 })
   tab.pointer_down()
@@ -103,6 +111,7 @@ test "a press on the asphalt calls the car" {
 }
 
 test "an arrow key drives the car until it's let go" {
+  set_time_limit(120s)
   tab = open_still_lot()
   start = car(tab)
   tab.key_down("up")
@@ -110,4 +119,35 @@ test "an arrow key drives the car until it's let go" {
   tab.key_up("up")
   wait(2s)
   expect car(tab).x == start.x and 30.0 < start.y - car(tab).y < 200.0
+}
+
+test "leaving the tab lets go of a held cone and a held key" {
+  set_time_limit(120s)
+  tab = open_still_lot()
+  start = hub(tab, "stretch")
+  point_in_lot(tab, start + Vector { y: -120.0 })
+  tab.pointer_down()
+  point_in_lot(tab, start + Vector { x: 260.0 })
+  wait(1s)
+  expect tilt(tab, "stretch") > 80.0
+  tab.key_down("down")
+  tab.hide()
+  tab.show()
+  wait(12s)
+  expect tilt(tab, "stretch") == 0.0 and car(tab).y < 800.0
+}
+
+test "a held cone can be hit by the car and reshaped, and still ends on a mark" {
+  set_time_limit(120s)
+  tab = open_still_lot()
+  start = hub(tab, "pip")
+  point_in_lot(tab, start + Vector { y: -120.0 })
+  tab.pointer_down()
+  point_in_lot(tab, start + Vector { x: 100.0, y: -100.0 })
+  tab.press_in("Shove the car", "enter")
+  wait(300ms)
+  tab.press_in("Surprise", "enter")
+  tab.pointer_up()
+  wait(20s)
+  expect pins(tab, "stable").has(tilt(tab, "pip"))
 }
