@@ -74,3 +74,14 @@ test "a light weight can't right Pip from its side" {
   expect tab.texts(css("output")) == ["40 g"]
   expect pins(tab, "stable") == [-109.0, 0.0, 109.0]
 }
+
+test "a second finger that strays over the bench doesn't move or drop the held knob" {
+  tab = open_tab("/")
+  tab.finger_down(css(".bench"), 0.0, -150.0, finger: 1)
+  tab.finger_down(css(".bench"), 80.0, -100.0, finger: 2)
+  tab.finger_move(css(".bench"), 80.0, -190.0, finger: 2)
+  tab.finger_up(finger: 2)
+  expect reading(tab, "Tip") == "150 mm"
+  tab.finger_move(css(".bench"), 0.0, -120.0, finger: 1)
+  expect reading(tab, "Tip") == "120 mm"
+}

@@ -1,5 +1,5 @@
 import test_tabs { css, open_tab, wait }
-import ./helpers { open_still_lot, tilt }
+import ./helpers { numbers, open_still_lot, tilt }
 
 with test_tabs
 
@@ -37,4 +37,14 @@ test "Poke nudges the chosen cone, and no other" {
   tab.click("Poke")
   wait(150ms)
   expect tilt(tab, "dot") > 15.0 and tilt(tab, "pip") == 0.0
+}
+
+test "each small picture shows its cone at the right tilt" {
+  tab = open_tab("/")
+  expect numbers(tab, ".tile[aria-label=Pip] svg > g", "transform")[2] == 0.0
+  expect numbers(tab, ".tile[aria-label=Flop] svg > g", "transform")[2].abs() == 107.0
+  tab.click("Flop")
+  expect tab.texts(css(".rests li")) == ["107° left", "107° right"]
+  expect numbers(tab, ".rests li:first-child svg > g", "transform")[2] == -107.0
+  expect numbers(tab, ".rests li:last-child svg > g", "transform")[2] == 107.0
 }
