@@ -22,3 +22,8 @@ body { background: light-dark(#fdf3e1, #1a1824) }
   background: var(--panel);
   box-shadow: 0 1px 3px rgb(70 40 0 / 0.14);
 }
+
+/* On a phone the lot sticks to the top, and mustn't cover what has just been given the focus. */
+@media (width < 40rem) and (height > 38rem) {
+  :root { scroll-padding-top: 62vw }
+}

@@ -1,5 +1,6 @@
 import widgets/shortcuts
 import widgets/toasts
+import widgets/tooltips
 import ./dares_view { DareList }
 import ./play
 import ./roster_view { Roster }
@@ -41,5 +42,6 @@ view Page() {
       "mark and the next there’s one red tipping point, just as there’s a hill between two valleys."
     </footer>
     <toasts.ToastList/>
+    <tooltips.Tooltips/>
   </main>
 }

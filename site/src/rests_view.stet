@@ -19,7 +19,7 @@ pub view Rests() {
         <li>
           <button
             class="plain"
-            title="Put {workshop.chosen.title} down this way"
+            data-tip="Put {workshop.chosen.title} down this way"
             on.click={play.put_down(workshop.chosen, rest.tilt)}
           >
             <Portrait cone={workshop.cone} color={workshop.chosen.color} tilt={rest.tilt}/>

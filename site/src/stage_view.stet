@@ -25,7 +25,7 @@ pub view Stage() {
       <button
         class="icon"
         aria-label="Sound"
-        title="Sound"
+        data-tip="Sound"
         aria-pressed={not sound.is_muted}
         on.click={sound.toggle()}
       >

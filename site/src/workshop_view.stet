@@ -85,7 +85,7 @@ view Buttons() {
     <button
       class="small icon end"
       aria-label="Undo"
-      title="Undo"
+      data-tip="Undo"
       disabled={not workshop.history.can_undo()}
       on.click={workshop.step_back()}
     >
@@ -94,7 +94,7 @@ view Buttons() {
     <button
       class="small icon"
       aria-label="Redo"
-      title="Redo"
+      data-tip="Redo"
       disabled={not workshop.history.can_redo()}
       on.click={workshop.step_forward()}
     >
