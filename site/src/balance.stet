@@ -162,6 +162,8 @@ pub fn Landscape.marks(self) -> List<Balance> {
     if mark.kind == :stable { is_valley(@heights, mark) and mark.last - mark.first <= 1 }
   }
 
+  claim every mark in result { @points.has(mark) }
+
   // Every separate point is marked, so the marks too alternate if all the points are separate.
   claim every point in @points {
     if point.last - point.first <= 1 { result.has(point) }
