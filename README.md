@@ -56,7 +56,8 @@ stretch, which gets no mark.
 - The sway times, the graph, the dares, the gestures, Undo and saving.
 
 No test listens to the sound. A cone is a flat shape that only rocks sideways, gravity is about half
-its real strength, and the collisions are tuned for fun and not for accuracy.
+its real strength, and the collisions are tuned for fun and not for accuracy. A cone on an almost
+level slope is eased downhill, so that it doesn't take minutes to settle.
 
 ## The code
 

@@ -11,6 +11,10 @@ pub const tick = 1.0 / 240.0
 const drag = 1.1
 const fastest_spin = 18.0
 
+// A cone that's almost as even as a wheel would take many minutes to find its mark. So where the
+// slope is too gentle to roll it this fast, in radians a second, it's eased downhill.
+const creep = 0.04
+
 // The tilt is in radians, and the spin in radians a second. Both are positive to the right.
 pub data Rocking { tilt: F64 = 0.0, spin: F64 = 0.0, is_at_rest: Bool = false }
 
@@ -34,12 +38,14 @@ pub fn Rocking.roll(edit self, cone: Cone, seconds: F64) {
   before = cone.lift(@tilt)
   pull = -gravity * before.slope / inertia(cone, before)
   spin = (@spin + pull * seconds) * (1.0 - drag * seconds)
-  if spin * @spin <= 0.0 and rest_beside(cone, @tilt) is some(rest) {
+  is_creeping = pull.abs() < creep * drag and spin.abs() < creep
+  if (is_creeping or spin * @spin <= 0.0) and rest_beside(cone, @tilt) is some(rest) {
     self = Rocking { tilt: rest, is_at_rest: true }
     return
   }
 
-  tilt = wrapped(@tilt + spin * seconds)
+  easing = if is_creeping { creep.copysign(pull) } else { 0.0 }
+  tilt = wrapped(@tilt + (spin + easing) * seconds)
   after = cone.lift(tilt)
   spare_energy = @energy(cone) - gravity * after.height
   if spare_energy < 0.0 {

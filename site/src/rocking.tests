@@ -68,3 +68,11 @@ test "a cone never gains energy by itself" (design: Design, degrees: u8, spin: i
     expect rocking.energy(cone) <= energy + 0.001
   }
 }
+
+test "a cone that's almost as even as a wheel still settles" {
+  for grams in 100..160 {
+    design = Design { reaches: [42, 42, 42, 42, 42], height: 127, grams, weight_y: 4 }
+    expect let_go(Cone(design), 0.0, spin: 2.0 / 7.0).is_at_rest
+    expect let_go(Cone(design), 80.0).is_at_rest
+  }
+}
