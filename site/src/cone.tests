@@ -1,4 +1,6 @@
 import math { pi }
+import ./cast { Member, first_design }
+import ./plain
 
 fn degrees(marks: [Mark]) -> List<F64> { marks.map(it => it.tilt.to_degrees().round_to(2)) }
 
@@ -52,32 +54,33 @@ test "a weight that's pulled through the side of the body slides up the wall" {
   expect weight.x > 5.0 and weight.y < -35.0
 }
 
-// Turns many points of the outline, and looks for the lowest.
-fn plain_height(cone: Cone, tilt: F64) -> F64 {
-  var lowest = 0.0
-  for curve in cone.outline.curves() {
-    for i in 0..=300 {
-      lowest = max(lowest, (curve.at(F64(i) / 300.0) - cone.center).turned(tilt).y)
+// There's no allowance here, since half a degree lifts a lazy cone by almost nothing.
+fn expect_marks_to_be_true(cone: Cone) {
+  for mark in cone.marks {
+    height = plain.height(cone, mark.tilt)
+    expect cone.lift(mark.tilt).height.is_near(height, 1e-8)
+    for tilt in [mark.tilt - step_radians, mark.tilt + step_radians] {
+      rise = plain.height(cone, tilt) - height
+      expect if mark.kind == :stable { rise > 0.0 } else { rise < 0.0 }
     }
   }
-
-  lowest
 }
 
 test "tilting from a mark raises the center of weight, or from a tipping point lowers it" (
   design: Design,
 ) {
-  cone = Cone(design)
-  for mark in cone.marks {
-    height = plain_height(cone, mark.tilt)
-    expect cone.lift(mark.tilt).height.is_near(height, 0.001)
-    for tilt in [mark.tilt - step_radians, mark.tilt + step_radians] {
-      rise = plain_height(cone, tilt) - height
+  expect_marks_to_be_true(Cone(design))
+}
 
-      // The plain height can be out by a thousandth of a millimeter.
-      expect if mark.kind == :stable { rise > -0.001 } else { rise < 0.001 }
-    }
-  }
+test "the first cones' marks are true, even gentle Dozy's" {
+  expect_marks_to_be_true(Cone(first_design(each(Member.all))))
+}
+
+// On a half circle, a tilt raises a center that's `drop` below the hub by drop × (1 - cos tilt).
+test "the plain height can tell how little half a degree lifts Dozy" {
+  (cone, tilt) = (Cone(first_design(:dozy)), (0.5).to_radians())
+  rise = plain.height(cone, tilt) - plain.height(cone, 0.0)
+  expect rise < 0.0002 and rise.is_near(cone.center.y * (1.0 - tilt.cos()), 1e-5)
 }
 
 test "marks alternate round the rim, and lie on it" (design: Design) {
