@@ -32,10 +32,11 @@ the lot.
 2. Around any base with separate balance points, stable and unstable ones alternate and are equal
    in number.
 
-The page measures how high the center of weight is at every half degree of a full turn. The marks,
-the graph and the rocking all come from that one list of heights. So "a small tilt" is half a
-degree, a mark can be up to half a degree from the true angle, and a dip narrower than that can be
-missed. Two equal heights side by side count as one point, between them. Three or more are a level
+The page measures how high the center of weight is at every quarter of a degree of a full turn. The
+marks, the graph and the rocking all come from that one list of heights. So "a small tilt" is a
+quarter of a degree, and a mark can be that far from the true angle. A rest and a tipping point that
+are less than half a degree apart can both be missed.
+Two equal heights side by side count as one point, between them. Three or more are a level
 stretch, which gets no mark.
 
 **Proved,** in `site/src/balance.stet`, for every possible list of heights:

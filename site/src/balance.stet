@@ -1,8 +1,9 @@
 // Where a shape can balance, worked out from how high its center of weight is at each tilt.
 // The heights are whole numbers, so no rounding can get between the claims and the code.
 
-// A tilt is counted in steps of half a degree, clockwise from upright.
-pub const steps_in_turn = 720
+// A tilt is counted in steps of a quarter of a degree, clockwise from upright. A slope that's half
+// a degree long then has two steps on it, and can't be overlooked.
+pub const steps_in_turn = 1440
 
 pub type Heights = List<Int> where it.size == steps_in_turn
 

@@ -11,18 +11,18 @@ fn unstable(first: Int, last: Int) -> Balance { Balance { kind: :unstable, first
 
 test "a weighted ball rests upright and tips at upside down" {
   ball = Landscape(List.filled_by(steps_in_turn, step => min(step, steps_in_turn - step)))
-  expect ball.marks() == [stable(0, 0), unstable(360, 360)]
+  expect ball.marks() == [stable(0, 0), unstable(720, 720)]
 }
 
 test "a wheel has no marks" { expect dented(5, []).points.is_empty() }
 
 test "a valley between two equal steps is marked, even across upright" {
-  expect dented(5, [(719, 1), (0, 1)]).marks() == [stable(-1, 0)]
+  expect dented(5, [(1439, 1), (0, 1)]).marks() == [stable(-1, 0)]
 }
 
 test "a level valley floor gets no resting mark" {
   landscape = dented(5, [(10, 1), (11, 1), (12, 1)])
-  expect landscape.points == [unstable(-707, 9), stable(10, 12)]
+  expect landscape.points == [unstable(-1427, 9), stable(10, 12)]
   expect landscape.marks().is_empty()
 }
 

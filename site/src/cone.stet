@@ -87,11 +87,20 @@ fn weigh(design: Design, polygon: Polygon, weight: Vector) -> (Vector, F64) {
   (center, about_hub / (shell_grams + grams) - center.dot(center))
 }
 
+// Sines are the slow part, so each way to the ground is turned by right angles to give three more.
 fn survey(outline: Outline, center: Vector) -> Landscape {
-  Landscape(List.filled_by(steps_in_turn, step => {
-    down = Vector.down(wrapped(F64(step) * step_radians))
-    ((outline.reach(down) - center.dot(down)) * units_per_mm).round().to_int_clamped()
-  }))
+  quarter_turn = steps_in_turn / 4
+  var heights = List.filled(steps_in_turn, 0)
+  for step in 0..quarter_turn {
+    var down = Vector.down(F64(step) * step_radians)
+    for quarter in 0..4 {
+      height = outline.reach(down) - center.dot(down)
+      heights[quarter * quarter_turn + step] = (height * units_per_mm).round().to_int_clamped()
+      down = Vector { x: down.y, y: -down.x }
+    }
+  }
+
+  Landscape(heights)
 }
 
 fn tilt_of(point: Balance) -> F64 { wrapped(F64(point.first + point.last) / 2.0 * step_radians) }

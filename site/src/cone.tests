@@ -29,8 +29,8 @@ test "on a half circle, a cone leans until its center of weight is under the hub
 // A side lies on the brim and the cap, 49 mm across and 143 up, which is 19° past level.
 test "a high weight makes a cone lie on either side, and tip at upright" {
   cone = Cone(Design { weight_y: -60 })
-  expect degrees(cone.marks) == [-180.0, -109.0, 0.0, 109.0]
-  expect degrees(cone.rests()) == [-109.0, 109.0]
+  expect degrees(cone.marks) == [-180.0, -109.25, 0.0, 109.25]
+  expect degrees(cone.rests()) == [-109.25, 109.25]
 }
 
 test "a cone stands on the two lobes beside a dent" {
@@ -54,7 +54,7 @@ test "a weight that's pulled through the side of the body slides up the wall" {
   expect weight.x > 5.0 and weight.y < -35.0
 }
 
-// There's no allowance here, since half a degree lifts a lazy cone by almost nothing.
+// There's no allowance here, since a step lifts a lazy cone by almost nothing.
 fn expect_marks_to_be_true(cone: Cone) {
   for mark in cone.marks {
     height = plain.height(cone, mark.tilt)
@@ -81,6 +81,39 @@ test "the plain height can tell how little half a degree lifts Dozy" {
   (cone, tilt) = (Cone(first_design(:dozy)), (0.5).to_radians())
   rise = plain.height(cone, tilt) - plain.height(cone, 0.0)
   expect rise < 0.0002 and rise.is_near(cone.center.y * (1.0 - tilt.cos()), 1e-5)
+}
+
+fn degrees_apart(one: F64, other: F64) -> F64 { wrapped(one - other).abs().to_degrees() }
+
+// A step is a quarter of a degree, and the plain answer can be out by its own spacing.
+fn is_marked_by(poise: plain.Poise, mark: Mark) -> Bool {
+  mark.kind == poise.kind and degrees_apart(mark.tilt, poise.tilt) <= 0.3
+}
+
+// A balance may only go unmarked if the next one is less than half a degree away.
+fn expect_every_balance_to_be_marked(cone: Cone) {
+  poises = plain.poises(cone)
+  for mark in cone.marks { expect poises.any(it => is_marked_by(it, mark)) }
+  for poise in poises {
+    is_crowded = poises.any(it => it != poise and degrees_apart(it.tilt, poise.tilt) < 0.5)
+    expect is_crowded or cone.marks.any(it => is_marked_by(poise, it))
+  }
+}
+
+test "the marks are at the outline's true balances, and miss none" (design: Design) {
+  expect_every_balance_to_be_marked(Cone(design))
+}
+
+// Each has a rest 0.7° from a tipping point, which measuring at every half degree stepped over.
+test "a dip that's just over half a degree wide is found" {
+  design = each(
+    Design { reaches: [64, 62, 81, 63, 70], height: 131, grams: 40, weight_x: -34, weight_y: 61 },
+    Design { reaches: [56, 72, 71, 72, 56], height: 177, grams: 100, weight_y: 29 },
+    Design { reaches: [70, 70, 70, 70, 70], height: 111, grams: 250, weight_y: 45 },
+  )
+  cone = Cone(design)
+  expect_every_balance_to_be_marked(cone)
+  expect cone.marks.size == plain.poises(cone).size
 }
 
 test "marks alternate round the rim, and lie on it" (design: Design) {

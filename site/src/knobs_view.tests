@@ -8,9 +8,9 @@ test "with its weight slid up high, Pip lies down in the lot" {
   tab = open_still_lot()
   drag_on_bench(tab, (0.0, 40.0), (2.0, -60.0))
   expect reading(tab, "Weight") == "60 mm above the brim, 0 mm right"
-  expect pins(tab, "stable") == [-109.0, 109.0]
+  expect pins(tab, "stable") == [-109.25, 109.25]
   wait(8s)
-  expect tilt(tab, "pip").abs() == 109.0 and tilt(tab, "dot") == 0.0
+  expect tilt(tab, "pip").abs() == 109.25 and tilt(tab, "dot") == 0.0
 }
 
 test "the weight can't be dragged out through the base" {

@@ -78,12 +78,13 @@ pub fn Outline.curves(self) -> List<Curve> { @base + @body }
 // The right side runs up from the brim, and the left side runs down to it.
 pub fn Outline.right_side(self) -> Curve { @body[1] }
 pub fn Outline.left_side(self) -> Curve { @body[3] }
+fn Outline.cap(self) -> Curve { @body[2] }
 
 // How far the ground is from the hub when it lies in the direction `down`. A dent never touches it.
 pub fn Outline.reach(self, down: Vector) -> F64 {
-  var furthest = 0.0
+  // Of the body, only the cap can touch, and only once the cone is tilted past level.
+  var furthest = if down.y < 0.0 { @cap().reach(down) } else { 0.0 }
   for curve in @base { furthest = max(furthest, curve.reach(down)) }
-  for curve in @body { furthest = max(furthest, curve.reach(down)) }
 
   furthest
 }

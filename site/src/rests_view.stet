@@ -4,7 +4,7 @@ import ./play
 import ./workshop
 
 fn angle_name(tilt: F64) -> Text {
-  degrees = tilt.to_degrees().abs().round_to(1)
+  degrees = tilt.to_degrees().abs().round_to(2)
   if degrees == 0.0 { "Upright" } else { "{degrees}° {if tilt < 0.0 { "left" } else { "right" }}" }
 }
 

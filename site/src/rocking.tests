@@ -17,9 +17,9 @@ test "a cone with a low weight gets up from any tilt, even from its head" {
 
 test "a cone with a high weight falls to the side that it leans to" {
   cone = Cone(Design { weight_y: -60 })
-  expect let_go(cone, 3.0).tilt.to_degrees().is_near(109.0, 0.01)
-  expect let_go(cone, -3.0).tilt.to_degrees().is_near(-109.0, 0.01)
-  expect let_go(cone, 0.0).tilt.abs().to_degrees().is_near(109.0, 0.01)
+  expect let_go(cone, 3.0).tilt.to_degrees().is_near(109.25, 0.01)
+  expect let_go(cone, -3.0).tilt.to_degrees().is_near(-109.25, 0.01)
+  expect let_go(cone, 0.0).tilt.abs().to_degrees().is_near(109.25, 0.01)
 }
 
 test "a small sway takes as long as the textbook says for a weighted wheel" {
