@@ -10,8 +10,9 @@ import ./vector { Vector, wrapped }
 const shell_grams_per_square_mm = 0.0022
 const wall_thickness = 3.0
 
-// The landscape's heights are in these units, which are fine enough that ties are very rare.
-const units_per_mm = 1.0e9
+// The landscape's heights are in these units. Coarser ones would round a gentle slope to a level
+// stretch and lose its mark, and finer ones would pick up the noise in the sums.
+const units_per_mm = 1.0e12
 
 pub const step_radians = tau / F64(steps_in_turn)
 

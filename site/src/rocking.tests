@@ -1,5 +1,6 @@
 import math { pi }
 import ./design { Design }
+import ./recipes { Recipe }
 
 fn let_go(cone: Cone, degrees: F64, spin: F64 = 0.0) -> Rocking {
   var rocking = Rocking { tilt: degrees.to_radians(), spin }
@@ -38,11 +39,11 @@ test "a small sway takes as long as the textbook says for a weighted wheel" {
 }
 
 test "however it's thrown, a cone stops, and only on a resting mark" (
-  design: Design,
+  recipe: Recipe,
   degrees: u8,
   spin: i8,
 ) {
-  cone = Cone(design)
+  cone = recipe.cone()
   end = let_go(cone, F64(degrees) * 1.4, spin: F64(spin) / 7.0)
   expect end.is_at_rest and cone.rests().any(it => it.tilt == end.tilt)
 }
@@ -59,8 +60,8 @@ test "a cone doesn't rattle for ever between a flat side and a gentle curve" {
   expect let_go(Cone(design), 0.0).is_at_rest
 }
 
-test "a cone never gains energy by itself" (design: Design, degrees: u8, spin: i8) {
-  cone = Cone(design)
+test "a cone never gains energy by itself" (recipe: Recipe, degrees: u8, spin: i8) {
+  cone = recipe.cone()
   var rocking = Rocking { tilt: (F64(degrees) * 1.4).to_radians(), spin: F64(spin) / 7.0 }
   for _ in 0..240 * 5 {
     energy = rocking.energy(cone)
