@@ -27,6 +27,29 @@ test "on a half circle, a cone leans until its center of weight is under the hub
   expect lean > 0.5 and cone.rests().any(it => it.tilt.is_near(lean, step_radians / 2.0))
 }
 
+// The first was once marked to rest upright. The others have the nearest centers to the hub of any
+// round cone, 2e-6 mm above it and 2e-7 below.
+test "a round cone rests upright only if its center of weight is under the hub, however slightly" {
+  (design, kind) = each(
+    (Design { reaches: [66; 5], height: 132, grams: 150, weight_y: 3 }, Kind.unstable),
+    (Design { reaches: [42; 5], height: 149, grams: 250, weight_y: 3 }, Kind.unstable),
+    (Design { reaches: [47; 5], height: 101, grams: 254, weight_y: 1 }, Kind.stable),
+  )
+  marks = Cone(design).marks.filter(it => it.tilt.abs().to_degrees() < 89.0)
+  expect marks.map(it => (it.kind, it.tilt)) == [(kind, 0.0)]
+}
+
+test "a half circle only balances with its center of weight straight under or over the hub" (
+  recipe: Recipe,
+) {
+  cone = Recipe { ..recipe, base: :round }.cone()
+  kind = if cone.center.y > 0.0 { Kind.stable } else { Kind.unstable }
+  lean = (cone.center.x / cone.center.y).atan()
+  marks = cone.marks.filter(it => it.tilt.abs().to_degrees() < 89.0)
+  expect marks.all(it => it.kind == kind and it.tilt.is_near(lean, step_radians * 0.51))
+  if lean.abs().to_degrees() < 88.0 { expect marks.size == 1 }
+}
+
 // A side lies on the brim and the cap, 49 mm across and 143 up, which is 19° past level.
 test "a high weight makes a cone lie on either side, and tip at upright" {
   cone = Cone(Design { weight_y: -60 })
@@ -86,7 +109,7 @@ test "the first cones' marks are true, even gentle Dozy's" {
 test "the plain height can tell how little half a degree lifts Dozy" {
   (cone, tilt) = (Cone(first_design(:dozy)), (0.5).to_radians())
   rise = plain.height(cone, tilt) - plain.height(cone, 0.0)
-  expect rise < 0.0002 and rise.is_near(cone.center.y * (1.0 - tilt.cos()), 1e-5)
+  expect rise < 0.0002 and rise.is_near(cone.center.y * (1.0 - tilt.cos()), 1e-12)
 }
 
 fn degrees_apart(one: F64, other: F64) -> F64 { wrapped(one - other).abs().to_degrees() }
@@ -135,7 +158,7 @@ test "marks alternate round the rim, and lie on it" (recipe: Recipe) {
   expect_marks_to_alternate_on_the_rim(recipe.cone())
 }
 
-// A step from upright changes its height by 2e-10 mm, which was once rounded to nothing.
+// Coarser heights once made this cone's hilltop at upright into a level stretch.
 test "an almost level stretch keeps its mark" {
   cone = Cone(Design { reaches: [69, 69, 69, 69, 69], height: 100, grams: 219, weight_y: 0 })
   expect_marks_to_alternate_on_the_rim(cone)

@@ -16,9 +16,16 @@ pub data Outline {
   // The base runs from the left shoulder to the right one, and the body runs back over the tip.
   base: List<Curve>,
   body: List<Curve>,
+  // Equal spokes make a half circle. Its curves ripple by 0.0004 mm, which is too little to draw,
+  // but enough to hold up a cone that should fall. So it's the circle itself that's measured.
+  radius: F64?,
 }
 
-pub fn Outline.new(design: Design) -> Outline { Outline { base: base(design), body: body(design) } }
+pub fn Outline.new(design: Design) -> Outline {
+  is_round = design.reaches.all(it => it == design.reaches[0])
+  radius: F64? = if is_round { F64(design.reaches[0]) } else { none }
+  Outline { base: base(design), body: body(design), radius }
+}
 
 fn base(design: Design) -> List<Curve> {
   flares = flares(design)
@@ -84,6 +91,10 @@ fn Outline.cap(self) -> Curve { @body[2] }
 pub fn Outline.reach(self, down: Vector) -> F64 {
   // Of the body, only the cap can touch, and only once the cone is tilted past level.
   var furthest = if down.y < 0.0 { @cap().reach(down) } else { 0.0 }
+  if @radius is some(radius) {
+    return max(furthest, if down.y < 0.0 { radius * down.x.abs() } else { radius })
+  }
+
   for curve in @base { furthest = max(furthest, curve.reach(down)) }
 
   furthest

@@ -3,28 +3,41 @@
 import ./balance { Kind }
 import ./cone { Cone }
 import ./curve { Curve }
+import ./design { Design }
+import ./outline { Outline }
 import ./vector { Vector }
 
-// A point of a Bézier curve, found by dividing its arms over and over.
-fn point_on(curve: Curve, t: F64) -> Vector {
+// One curve of an outline. If it has a radius, it stands for an arc round the hub.
+pub data Piece { curve: Curve, radius: F64? }
+
+pub fn pieces(design: Design) -> List<Piece> {
+  (outline, reaches) = (Outline(design), design.reaches)
+  radius: F64? = if reaches.min() == reaches.max() { F64(reaches[2]) } else { none }
+  outline.base.map(curve => Piece { curve, radius })
+    + outline.body.map(curve => Piece { curve, radius: none })
+}
+
+// A point of a Bézier curve is found by dividing its arms over and over.
+pub fn point_on(piece: Piece, t: F64) -> Vector {
+  curve = piece.curve
   var row = [curve.start, curve.leaving, curve.arriving, curve.end]
   for size in reverse 1..4 {
     for i in 0..size { row[i] += (row[i + 1] - row[i]) * t }
   }
 
-  row[0]
+  if piece.radius is some(radius) { row[0].with_length(radius) } else { row[0] }
 }
 
 // How high the center of weight is when the outline is turned and stood on its lowest point. It's
 // right to about 1e-13 mm, so even the gentlest slope has the right sign.
 pub fn height(cone: Cone, tilt: F64) -> F64 {
   var lowest = 0.0
-  for curve in cone.outline.curves() {
-    depths = List.filled_by(41, i => depth(cone, tilt, curve, F64(i) / 40.0))
+  for piece in pieces(cone.design) {
+    depths = List.filled_by(41, i => depth(cone, tilt, piece, F64(i) / 40.0))
     for i in 0..=40 {
       (before, after) = (max(i - 1, 0), min(i + 1, 40))
       if depths[i] >= depths[before] and depths[i] >= depths[after] {
-        lowest = max(lowest, deepest(cone, tilt, curve, F64(before) / 40.0, F64(after) / 40.0))
+        lowest = max(lowest, deepest(cone, tilt, piece, F64(before) / 40.0, F64(after) / 40.0))
       }
     }
   }
@@ -32,23 +45,23 @@ pub fn height(cone: Cone, tilt: F64) -> F64 {
   lowest
 }
 
-fn depth(cone: Cone, tilt: F64, curve: Curve, t: F64) -> F64 {
-  (point_on(curve, t) - cone.center).turned(tilt).y
+fn depth(cone: Cone, tilt: F64, piece: Piece, t: F64) -> F64 {
+  (point_on(piece, t) - cone.center).turned(tilt).y
 }
 
 // Closes in on the lowest point of a short piece, by dropping its higher third each time.
-fn deepest(cone: Cone, tilt: F64, curve: Curve, from: F64, to: F64) -> F64 {
+fn deepest(cone: Cone, tilt: F64, piece: Piece, from: F64, to: F64) -> F64 {
   var start = from, end = to
   for _ in 0..50 {
     (left, right) = (start + (end - start) / 3.0, end - (end - start) / 3.0)
-    if depth(cone, tilt, curve, left) < depth(cone, tilt, curve, right) {
+    if depth(cone, tilt, piece, left) < depth(cone, tilt, piece, right) {
       start = left
     } else {
       end = right
     }
   }
 
-  max(depth(cone, tilt, curve, start), depth(cone, tilt, curve, end))
+  max(depth(cone, tilt, piece, start), depth(cone, tilt, piece, end))
 }
 
 // A tilt at which the outline balances.
@@ -82,9 +95,9 @@ pub fn poises(cone: Cone) -> List<Poise> {
 // Points along the convex hull. Where it bridges a dent, that includes the bridge's nearest point.
 fn tight_string(cone: Cone) -> List<Vector> {
   var samples = List<Sample>()
-  for curve in cone.outline.curves() {
+  for piece in pieces(cone.design) {
     for i in 0..points_per_curve {
-      point = point_on(curve, F64(i) / F64(points_per_curve)) - cone.center
+      point = point_on(piece, F64(i) / F64(points_per_curve)) - cone.center
       samples.push(Sample { index: samples.size, point })
     }
   }
