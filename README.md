@@ -36,8 +36,8 @@ The page measures how high the center of weight is at every quarter of a degree 
 marks, the graph and the rocking all come from that one list of heights. So "a small tilt" is a
 quarter of a degree, and a mark can be that far from the true angle. A rest and a tipping point that
 are less than half a degree apart can both be missed.
-Two equal heights side by side count as one point, between them. Three or more are a level
-stretch, which gets no mark.
+Level ground that's at most half a degree wide counts as one point, in its middle. Any wider is a
+level stretch, which gets no mark.
 
 **Proved,** in `site/src/balance.stet`, for every possible list of heights:
 

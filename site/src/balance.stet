@@ -14,12 +14,12 @@ pub type Kind = stable | unstable
 pub data Balance { kind: Kind, first: Int, last: Int }
   where 0 <= last < steps_in_turn and last - steps_in_turn < first <= last
 
-// Two level steps only mean that the point lies between them. Any more make a stretch along which
-// the shape rolls freely, and its balance points aren't separate.
+// Level ground that's at most half a degree wide only means that the point lies in its middle. Any
+// more is a stretch along which the shape rolls freely, and its balance points aren't separate.
 pub fn Balance.is_separate(self) -> Bool {
-  claim result == (@last == @first or @last == @first + 1)
+  claim result == ((@last - @first) * 360 * 2 <= steps_in_turn)
 
-  @last - @first <= 1
+  @last - @first <= 2
 }
 
 fn height(heights: Heights, step: Int) -> Int { heights[step.floor_mod(steps_in_turn)] }
@@ -160,14 +160,14 @@ pub fn Landscape.height(self, step: Int) -> Int { height(@heights, step) }
 pub fn Landscape.marks(self) -> List<Balance> {
   // A resting mark appears only where a small tilt either way raises the center of weight.
   claim every mark in result {
-    if mark.kind == :stable { is_valley(@heights, mark) and mark.last - mark.first <= 1 }
+    if mark.kind == :stable { is_valley(@heights, mark) and mark.is_separate() }
   }
 
   claim every mark in result { @points.has(mark) }
 
   // Every separate point is marked, so the marks too alternate if all the points are separate.
   claim every point in @points {
-    if point.last - point.first <= 1 { result.has(point) }
+    if point.is_separate() { result.has(point) }
   }
 
   claim if @points.all(it => it.is_separate()) { result == @points }

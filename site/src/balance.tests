@@ -20,9 +20,10 @@ test "a valley between two equal steps is marked, even across upright" {
   expect dented(5, [(1439, 1), (0, 1)]).marks() == [stable(-1, 0)]
 }
 
-test "a level valley floor gets no resting mark" {
-  landscape = dented(5, [(10, 1), (11, 1), (12, 1)])
-  expect landscape.points == [unstable(-1427, 9), stable(10, 12)]
+test "a level valley floor gets a resting mark only if it's at most half a degree wide" {
+  expect dented(5, [(10, 1), (11, 1), (12, 1)]).marks() == [stable(10, 12)]
+  landscape = dented(5, [(10, 1), (11, 1), (12, 1), (13, 1)])
+  expect landscape.points == [unstable(-1426, 9), stable(10, 13)]
   expect landscape.marks().is_empty()
 }
 

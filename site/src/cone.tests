@@ -158,6 +158,21 @@ test "marks alternate round the rim, and lie on it" (recipe: Recipe) {
   expect_marks_to_alternate_on_the_rim(recipe.cone())
 }
 
+// A search of all mirrored designs found 98 with three equal heights at upright, and none with
+// more.
+test "a cone that's level for a step each side of upright keeps its mark there" {
+  (design, kind) = each(
+    (Design { reaches: [60, 69, 71, 69, 60], height: 194, grams: 100, weight_y: 11 }, Kind.stable),
+    (Design { reaches: [70, 57, 61, 57, 70], height: 129, grams: 90, weight_y: 43 }, Kind.unstable),
+  )
+  cone = Cone(design)
+  expect cone.landscape.points.has(Balance { kind, first: -1, last: 1 })
+  expect cone.marks.any(it => it.kind == kind and it.tilt == 0.0)
+  expect_marks_to_alternate_on_the_rim(cone)
+  rise = plain.height(cone, 2.0 * step_radians) - plain.height(cone, 0.0)
+  expect (rise > 0.0) == (kind == :stable)
+}
+
 // Coarser heights once made this cone's hilltop at upright into a level stretch.
 test "an almost level stretch keeps its mark" {
   cone = Cone(Design { reaches: [69, 69, 69, 69, 69], height: 100, grams: 219, weight_y: 0 })

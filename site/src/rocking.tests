@@ -77,3 +77,8 @@ test "a cone that's almost as even as a wheel still settles" {
     expect let_go(Cone(design), 80.0).is_at_rest
   }
 }
+
+test "a cone settles in a valley whose floor is level for half a degree" {
+  cone = Cone(Design { reaches: [60, 69, 71, 69, 60], height: 194, grams: 100, weight_y: 11 })
+  expect let_go(cone, each(-0.4, 0.0, 0.4)) == Rocking { tilt: 0.0, is_at_rest: true }
+}
