@@ -22,6 +22,16 @@ pub fn Balance.is_separate(self) -> Bool {
   @last - @first <= 2
 }
 
+// How far the point's middle is from upright, in half steps. It's negative on the left.
+pub fn Balance.middle(self) -> Int {
+  claim -steps_in_turn <= result < steps_in_turn
+  claim (result - @first - @last) % (2 * steps_in_turn) == 0
+
+  if @is_on_left() { @first + @last - 2 * steps_in_turn } else { @first + @last }
+}
+
+fn Balance.is_on_left(self) -> Bool { @first + @last >= steps_in_turn }
+
 fn height(heights: Heights, step: Int) -> Int { heights[step.floor_mod(steps_in_turn)] }
 
 spec fn is_level(heights: Heights, first: Int, last: Int) -> Bool {
@@ -42,7 +52,7 @@ spec fn is_hilltop(heights: Heights, point: Balance) -> Bool {
     and height(heights, point.last + 1) < height(heights, point.last)
 }
 
-spec fn is_true_point(heights: Heights, point: Balance) -> Bool {
+pub spec fn is_true_point(heights: Heights, point: Balance) -> Bool {
   if point.kind == :stable { is_valley(heights, point) } else { is_hilltop(heights, point) }
 }
 
@@ -53,12 +63,22 @@ spec fn misses_none(heights: Heights, points: [Balance], end: Int) -> Bool {
   }
 }
 
+// Each point comes after those before it, and they all fit in one turn.
+spec fn are_in_order(points: [Balance]) -> Bool {
+  every later in 0..points.size {
+    every earlier in 0..later {
+      points[earlier].last < points[later].first
+        and points[later].last - steps_in_turn < points[earlier].first
+    }
+  }
+}
+
 // The heights all the way round, and the balance points among them.
 pub type Landscape { pub readonly heights: Heights, pub readonly points: List<Balance> }
   // The points are the valleys and the hilltops, in order round the rim.
   claim every point in @points { is_true_point(@heights, point) }
   claim misses_none(@heights, @points, steps_in_turn)
-  claim every i in 1..@points.size { @points[i - 1].last < @points[i].first }
+  claim are_in_order(@points)
   // Stable and unstable points alternate, from the last back to the first too.
   claim every i in 1..@points.size { @points[i - 1].kind != @points[i].kind }
   claim if @points.size > 0 { @points[@points.size - 1].kind != @points[0].kind }
@@ -84,7 +104,8 @@ pub fn Landscape.new(take heights: Heights) -> Landscape {
     // The points so far are right.
     invariant every point in points { is_true_point(heights, point) and point.last < first }
     invariant misses_none(heights, points, step)
-    invariant every i in 1..points.size { points[i - 1].last < points[i].first }
+    invariant every point in points { point.first > slope - steps_in_turn }
+    invariant are_in_order(points)
 
     // Each point turned the slope round.
     invariant every i in 1..points.size { points[i - 1].kind != points[i].kind }
@@ -164,6 +185,7 @@ pub fn Landscape.marks(self) -> List<Balance> {
   }
 
   claim every mark in result { @points.has(mark) }
+  claim are_in_order(result)
 
   // Every separate point is marked, so the marks too alternate if all the points are separate.
   claim every point in @points {
@@ -173,4 +195,31 @@ pub fn Landscape.marks(self) -> List<Balance> {
   claim if @points.all(it => it.is_separate()) { result == @points }
 
   @points.filter(it => it.is_separate())
+}
+
+// The same points, from the furthest tilt on the left to the furthest on the right.
+pub fn Landscape.marks_from_left(self) -> List<Balance> {
+  claim every mark in result { @points.has(mark) and mark.is_separate() }
+  claim every point in @points {
+    if point.is_separate() { result.has(point) }
+  }
+
+  claim every i in 1..result.size { result[i - 1].middle() < result[i].middle() }
+  claim if @points.all(it => it.is_separate()) {
+    every i in 0..result.size { result[i].kind != result[(i + 1) % result.size].kind }
+  }
+
+  claim if @points.all(it => it.is_separate()) {
+    result.count(it => it.kind == :stable) == result.count(it => it.kind == :unstable)
+  }
+
+  marks = @marks()
+  left = marks.find_where(it => it.is_on_left()) else marks.size
+  prove marks == marks[..left] + marks[left..]
+  prove marks.count(it => it.kind == :stable)
+    == marks[..left].count(it => it.kind == :stable) + marks[left..].count(it => it.kind == :stable)
+  prove marks.count(it => it.kind == :unstable)
+    == marks[..left].count(it => it.kind == :unstable)
+      + marks[left..].count(it => it.kind == :unstable)
+  marks[left..] + marks[..left]
 }

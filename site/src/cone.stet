@@ -1,6 +1,6 @@
 // Everything that follows from a design: the outline, the center of weight and the marks.
-import math { tau }
-import ./balance { Balance, Kind, Landscape, steps_in_turn }
+import math { pi, tau }
+import ./balance { Balance, Kind, Landscape, is_true_point, steps_in_turn }
 import ./design { Design }
 import ./outline { Outline }
 import ./polygon { Polygon }
@@ -17,7 +17,19 @@ const units_per_mm = 1.0e12
 pub const step_radians = tau / F64(steps_in_turn)
 
 // A balance point, and the place on the rim that's then straight below the center of weight.
-pub data Mark { kind: Kind, tilt: F64, position: Vector }
+pub type Mark {
+  point: Balance,
+  pub readonly kind: Kind,
+  pub readonly tilt: F64,
+  pub readonly position: Vector,
+}
+  claim @kind == @point.kind
+  claim (@tilt - F64(@point.middle()) * pi / F64(steps_in_turn)).abs() < 1e-12
+
+fn Mark.new(point: Balance, polygon: Polygon, center: Vector) -> Mark {
+  tilt = tilt_of(point)
+  Mark { point, kind: point.kind, tilt, position: polygon.exit(center, Vector.down(tilt)) }
+}
 
 pub type Cone {
   pub readonly design: Design,
@@ -28,9 +40,33 @@ pub type Cone {
   // The square of the radius of gyration, which says how hard the cone is to spin.
   pub readonly gyration: F64,
   pub readonly landscape: Landscape,
-  // These run from the furthest tilt on the left to the furthest on the right.
   pub readonly marks: List<Mark>,
 }
+  // The heights are this outline's, measured from this center of weight.
+  claim @landscape.heights == survey(@outline, @center).heights
+  // A resting mark is in a valley, and a tipping point is on a hilltop.
+  claim every mark in @marks {
+    mark.point.is_separate() and is_true_point(@landscape.heights, mark.point)
+  }
+  // Every valley and hilltop has a mark, unless it's a level stretch.
+  claim every point: Balance {
+    if is_true_point(@landscape.heights, point) and point.is_separate() {
+      @marks.map(it => it.point).has(point)
+    }
+  }
+  // A mark is where the line down from the center of weight leaves the polygon.
+  claim every mark in @marks {
+    identical(mark.position, @polygon.exit(@center, Vector.down(mark.tilt)))
+  }
+  // The marks run from the furthest tilt on the left to the furthest on the right.
+  claim every i in 1..@marks.size { @marks[i - 1].tilt < @marks[i].tilt }
+  // With no level stretch, they alternate all the way round and are equal in number.
+  claim if @landscape.points.all(it => it.is_separate()) {
+    every i in 0..@marks.size { @marks[i].kind != @marks[(i + 1) % @marks.size].kind }
+  }
+  claim if @landscape.points.all(it => it.is_separate()) {
+    @marks.count(it => it.kind == :stable) == @marks.count(it => it.kind == :unstable)
+  }
 
 pub fn Cone.new(design: Design) -> Cone {
   outline = Outline(design)
@@ -38,21 +74,19 @@ pub fn Cone.new(design: Design) -> Cone {
   weight = place_weight(design, polygon)
   (center, gyration) = weigh(design, polygon, weight)
   landscape = survey(outline, center)
-  marks = landscape.marks().map(point => {
-    tilt = tilt_of(point)
-    Mark { kind: point.kind, tilt, position: polygon.exit(center, Vector.down(tilt)) }
-  })
-
-  Cone {
-    design,
-    outline,
-    polygon,
-    weight,
-    center,
-    gyration,
-    landscape,
-    marks: marks.sorted_by(it => it.tilt),
+  points = landscape.marks_from_left()
+  marks = points.map(point => Mark(point, polygon, center))
+  prove marks.map(it => it.point) == points
+  prove every i in 1..marks.size { marks[i - 1].tilt < marks[i].tilt } by {
+    tilts_keep_order(marks[i - 1], marks[i])
   }
+
+  Cone { design, outline, polygon, weight, center, gyration, landscape, marks }
+}
+
+proof fn tilts_keep_order(left: Mark, right: Mark) {
+  require left.point.middle() < right.point.middle()
+  claim left.tilt < right.tilt
 }
 
 // The weight gets as near as it can to where it was put, either straight from the hub, or along
@@ -104,9 +138,21 @@ fn survey(outline: Outline, center: Vector) -> Landscape {
   Landscape(heights)
 }
 
-fn tilt_of(point: Balance) -> F64 { wrapped(F64(point.first + point.last) / 2.0 * step_radians) }
+fn tilt_of(point: Balance) -> F64 { F64(point.middle()) * (step_radians / 2.0) }
 
-pub fn Cone.rests(self) -> List<Mark> { @marks.filter(it => it.kind == :stable) }
+pub fn Cone.rests(self) -> List<Mark> {
+  claim every rest in result {
+    rest.kind == :stable and (any mark in @marks { identical(mark, rest) })
+  }
+
+  claim every mark in @marks {
+    if mark.kind == :stable {
+      any rest in result { identical(mark, rest) }
+    }
+  }
+
+  @marks.filter(it => it.kind == :stable)
+}
 
 // The tilt at which the cone rests with its center of weight lowest.
 pub fn Cone.lowest_rest(self) -> F64 {
