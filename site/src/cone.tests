@@ -21,6 +21,11 @@ test "the center of weight lies between the shell's and the weight's, in proport
   expect cone.center.y.is_near((30.0 * 100.0 - 24.4 * 31.4) / 131.4, 0.05)
 }
 
+test "the center of weight is where a finer sum puts it" (recipe: Recipe) {
+  cone = recipe.cone()
+  expect (cone.center - plain.center(cone)).length() < 0.1
+}
+
 test "on a half circle, a cone leans until its center of weight is under the hub" {
   cone = Cone(Design { weight_x: 20, weight_y: 30 })
   lean = cone.center.x.atan2(cone.center.y)
@@ -79,7 +84,7 @@ test "a weight that's pulled through the side of the body slides up the wall" {
 }
 
 test "the height at every step is right to the last unit" (recipe: Recipe, step: i16) {
-  (cone, tilt) = (recipe.cone(), wrapped(F64(step) * step_radians))
+  (cone, tilt) = (recipe.cone(), F64(step % 721) * step_radians)
   expect cone.lift(tilt).height.is_near(plain.height(cone, tilt), 1e-12)
 }
 
@@ -177,4 +182,27 @@ test "a cone that's level for a step each side of upright keeps its mark there" 
 test "an almost level stretch keeps its mark" {
   cone = Cone(Design { reaches: [69, 69, 69, 69, 69], height: 100, grams: 219, weight_y: 0 })
   expect_marks_to_alternate_on_the_rim(cone)
+}
+
+test "a walk round the drawn rim meets the marks in order, each under the center of weight" (
+  recipe: Recipe,
+) {
+  cone = recipe.cone()
+  rim = plain.rim(cone.design)
+  var places = List<Int>()
+  for mark in cone.marks {
+    expect (mark.position - cone.center).turned(mark.tilt).y > 0.0
+    gaps = rim.map(it => (it - mark.position).length())
+    gap = gaps.min() else panic("a rim has points")
+    expect gap < 0.5
+    places.push(gaps.find_where(it => it == gap) else panic("the least gap is one of them"))
+  }
+
+  // The walk only goes back once, where it passes its start.
+  var steps_back = 0
+  for i, place in places {
+    if places[(i + 1) % places.size] < place { steps_back += 1 }
+  }
+
+  expect steps_back == 1
 }

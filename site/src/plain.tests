@@ -133,3 +133,23 @@ fn half_hull(samples: [Sample]) -> List<Sample> {
   _ = hull.pop()
   hull
 }
+
+// Points all the way round the outline, from the left shoulder, along the base and over the tip.
+pub fn rim(design: Design) -> List<Vector> {
+  pieces(design).flat_map(piece => List.filled_by(400, i => point_on(piece, F64(i) / 400.0)))
+}
+
+// The center of weight, from the thin upright strips under each short stretch of the rim.
+pub fn center(cone: Cone) -> Vector {
+  points = rim(cone.design)
+  var grams = F64(cone.design.grams), moment = cone.weight * F64(cone.design.grams)
+  for i, start in points {
+    end = points[(i + 1) % points.size]
+    top = (start + end) / 2.0
+    strip_grams = (end.x - start.x) * top.y * 0.0022
+    grams += strip_grams
+    moment += Vector { x: top.x, y: top.y / 2.0 } * strip_grams
+  }
+
+  moment / grams
+}
