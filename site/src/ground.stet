@@ -21,8 +21,16 @@ pub fn from_picture(point: Vector) -> Vector {
   Vector { x: point.x, y: (point.y - horizon) / squash }
 }
 
+// Whether a spot is past an edge of the asphalt. One that isn't a number is nowhere, and isn't
+// past.
+pub spec fn is_outside(spot: Vector) -> Bool {
+  spot.x < 0.0 or spot.x > width or spot.y < 0.0 or spot.y > depth
+}
+
 // Brings a thing that has left the lot back to its edge, and turns it round.
 pub fn bounce(edit spot: Vector, edit velocity: Vector) {
+  claim not is_outside(spot)
+
   inside = Vector {
     x: spot.x.clamp(side_margin, width - side_margin),
     y: spot.y.clamp(end_margin, depth - end_margin),

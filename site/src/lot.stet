@@ -122,20 +122,37 @@ fn Lot.damage(self, way: Vector) -> F64 {
   })
 }
 
+spec fn Lot.has_strays(self) -> Bool {
+  ground.is_outside(@car.spot) or (any pose in @poses { ground.is_outside(pose.spot) })
+}
+
 pub fn Lot.advance(edit self, cones: [Cone], seconds: F64) {
+  // However hard things are hit or pulled, nothing leaves the lot.
+  spec began_inside = cones.size == old @poses.size and not (old self).has_strays()
+  claim if began_inside { not @has_strays() }
+
   for edit bonk in @bonks { bonk.age += seconds }
   @bonks.retain(bonk => bonk.age < bonk_seconds)
 
   ticks = (seconds / tick).ceil()
   for _ in 0..ticks.to_int_clamped() {
+    invariant if began_inside { @poses.size == cones.size and not @has_strays() }
+
     @push_things(cones, seconds / ticks)
     @collide(cones)
     @car.advance(seconds / ticks)
-    for i, cone in cones { @poses[i].advance(cone, seconds / ticks) }
+    for i, cone in cones {
+      invariant if began_inside { @poses.size == cones.size }
+      invariant every done in 0..min(i, @poses.size) { not ground.is_outside(@poses[done].spot) }
+
+      @poses[i].advance(cone, seconds / ticks)
+    }
   }
 }
 
 fn Lot.push_things(edit self, cones: [Cone], seconds: F64) {
+  claim @poses.size == old @poses.size
+
   if @steering != Vector {} { @car.drive(@steering, seconds) }
   for _, hand in @hands {
     match hand.holds {
@@ -146,6 +163,8 @@ fn Lot.push_things(edit self, cones: [Cone], seconds: F64) {
 }
 
 fn Lot.collide(edit self, cones: [Cone]) {
+  claim @poses.size == old @poses.size
+
   for i, cone in cones {
     var speed = bumps.car_meets_cone(edit @car, cone, edit @poses[i])
     for j in 0..i {

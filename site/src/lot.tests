@@ -1,5 +1,5 @@
 import ./cast { first_design }
-import ./design { Design }
+import ./recipes { Recipe }
 
 type Move = shove | press(u8, u8, Bool) | drag(u8, u8, Bool) | lift(Bool) | steer(i8, i8)
 
@@ -23,15 +23,20 @@ fn Lot.make(edit self, cones: [Cone], move: Move) {
 const usual_cones = Member.all.map(member => Cone(first_design(member)))
 
 test "after any play, everything stops inside the lot, with each cone on a resting mark" (
-  design: Design,
+  recipe: Recipe,
   moves: [Move; 8],
 ) {
   set_time_limit(120s)
   var cones = usual_cones, lot = Lot()
-  cones[0] = Cone(design)
+  cones[0] = recipe.cone()
   for move in moves {
     lot.make(cones, move)
-    lot.advance(cones, 0.3)
+    for _ in 0..10 {
+      lot.advance(cones, 0.03)
+      for spot in lot.poses.map(it => it.spot) + [lot.car.spot] {
+        expect 100.0 < spot.x < ground.width - 100.0 and 0.0 < spot.y < ground.depth
+      }
+    }
   }
 
   lot.hands.clear()

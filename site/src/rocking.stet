@@ -33,7 +33,15 @@ fn Rocking.energy(self, cone: Cone) -> F64 {
   gravity * lift.height + inertia(cone, lift) * @spin * @spin / 2.0
 }
 
+spec fn is_resting_mark(cone: Cone, tilt: F64) -> Bool {
+  any mark in cone.marks { mark.kind == :stable and identical(mark.tilt, tilt) }
+}
+
 pub fn Rocking.roll(edit self, cone: Cone, seconds: F64) {
+  // A cone only comes to rest on a resting mark, and then it stays there.
+  claim if @is_at_rest and not old @is_at_rest { @spin == 0.0 and is_resting_mark(cone, @tilt) }
+  claim if old @is_at_rest { identical(self, old self) }
+
   if @is_at_rest { return }
   before = cone.lift(@tilt)
   pull = -gravity * before.slope / inertia(cone, before)
@@ -65,6 +73,8 @@ pub fn Rocking.roll(edit self, cone: Cone, seconds: F64) {
 
 // A swing that turns back this close to a resting mark is too small to see.
 fn rest_beside(cone: Cone, tilt: F64) -> F64? {
+  claim if result is some(rest) { is_resting_mark(cone, rest) }
+
   mark = try cone.marks.first_where(it => {
     it.kind == :stable and wrapped(it.tilt - tilt).abs() < step_radians
   })
