@@ -1,7 +1,7 @@
 import json
-import test_tabs { BrowserTab, css, open_tab }
+import test_tabs { BrowserTab, becomes_true, css, open_tab }
 import ./design { Design }
-import ./helpers { hub, numbers, open_still_lot, pins, point_in_lot }
+import ./helpers { hub, numbers, open_still_lot, pins, point_in_lot, tilt }
 
 with test_tabs
 
@@ -30,6 +30,13 @@ test "touching a cone in the lot puts it on the bench" {
   tab.pointer_down()
   expect tab.texts(css(".workshop h2")) == ["Tilly likes to lean"]
   expect tab.attribute("Tilly", "aria-pressed") == "true"
+}
+
+fn open_with_pip(design: Design) -> BrowserTab {
+  tab = open_tab("/")
+  tab.store(:local, "cones", `{"designs":{"pip":` + json.encode(design) + "}}")
+  tab.reload()
+  tab
 }
 
 // Many points along the outline that the bench has drawn, found from its path alone.
@@ -80,9 +87,7 @@ test "the pins are at every valley and hilltop of the shape that's drawn, and no
     Design { reaches: [45, 84, 40, 80, 60], height: 200, grams: 300, weight_x: 30, weight_y: 30 },
     Design { reaches: [84, 56, 44, 56, 84], height: 100, grams: 20, weight_x: 9, weight_y: -30 },
   )
-  tab = open_tab("/")
-  tab.store(:local, "cones", `{"designs":{"pip":` + json.encode(design) + "}}")
-  tab.reload()
+  tab = open_with_pip(design)
   for (kind, sign) in [("stable", 1.0), ("unstable", -1.0)] {
     (marked, expected) = (pins(tab, kind), drawn_turns(tab, sign))
     expect marked.size == expected.size and marked.size > 1
@@ -98,4 +103,46 @@ test "the pins are at every valley and hilltop of the shape that's drawn, and no
     expect numbers(tab, dot, "cx")[0].is_near(pin[0], 0.01)
     expect numbers(tab, dot, "cy")[0].is_near(pin[1], 0.01)
   }
+}
+
+// No claim reaches a view, so this reads back every place where a cone's marks are shown.
+test "the bench, the graph, the list and the lot all show the marks that the cone carries" {
+  design = each(
+    Design { weight_x: 11, weight_y: 37 },
+    Design { reaches: [64, 62, 81, 63, 70], height: 131, grams: 40, weight_x: -34, weight_y: 61 },
+    Design { reaches: [45, 84, 40, 80, 60], height: 200, grams: 300, weight_x: 30, weight_y: 30 },
+    Design { reaches: [60, 69, 71, 69, 60], height: 194, grams: 100, weight_y: 11 },
+  )
+  (cone, tab) = (Cone(design), open_with_pip(design))
+  expect tab.count(css(".pin")) == cone.marks.size
+  expect tab.count(css("[data-hill]")) == cone.marks.size
+  for i, mark in cone.marks {
+    sign = if mark.kind == :stable { ".rest-sign" } else { ".tipping-sign" }
+    (pin, hill) = (":nth-child({i + 1} of .pin)", ":nth-child({i + 1} of [data-hill])")
+    expect tab.count(css("{pin} {sign}")) == 1 and tab.count(css("{hill} {sign}")) == 1
+    [x, y, turn] = numbers(tab, pin, "transform") else panic("a pin is moved and turned")
+    expect x.is_near(mark.position.x, 0.006) and y.is_near(mark.position.y, 0.006)
+    expect turn.is_near(-mark.tilt.to_degrees(), 0.006)
+    expect numbers(tab, hill, "transform")[0].is_near(192.0 + mark.tilt.to_degrees(), 0.006)
+  }
+
+  rests = cone.marks.filter(it => it.kind == :stable)
+  expect tab.count(css("[data-cone=pip] .rest-dot")) == rests.size
+  expect tab.count(css(".rests li")) == rests.size
+  for i, rest in rests {
+    dot = "[data-cone=pip] :nth-child({i + 1} of .rest-dot)"
+    expect numbers(tab, dot, "cx")[0].is_near(rest.position.x, 0.006)
+    expect numbers(tab, dot, "cy")[0].is_near(rest.position.y, 0.006)
+    picture = numbers(tab, ".rests li:nth-child({i + 1}) svg > g", "transform")
+    expect picture[2].is_near(rest.tilt.to_degrees(), 0.006)
+  }
+}
+
+test "a round cone that's top-heavy by a hair has no upright rest, and lies down" {
+  set_time_limit(120s)
+  tab = open_with_pip(Design { reaches: [66; 5], height: 132, grams: 150, weight_y: 3 })
+  expect tab.texts(css(".rests h3")) == ["2 resting marks, 2 tipping points"]
+  expect pins(tab, "unstable") == [-180.0, 0.0]
+  tab.set_frame_rate(20)
+  expect becomes_true(60s, () => pins(tab, "stable").has(tilt(tab, "pip")))
 }
