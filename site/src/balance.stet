@@ -104,8 +104,10 @@ pub fn Landscape.new(take heights: Heights) -> Landscape {
     // The points so far are right.
     invariant every point in points { is_true_point(heights, point) and point.last < first }
     invariant misses_none(heights, points, step)
-    invariant every point in points { point.first > slope - steps_in_turn }
+
+    // They're in order, and none begins before the slope that ends the turn.
     invariant are_in_order(points)
+    invariant every point in points { point.first > slope - steps_in_turn }
 
     // Each point turned the slope round.
     invariant every i in 1..points.size { points[i - 1].kind != points[i].kind }
@@ -167,6 +169,7 @@ fn last_slope(heights: Heights) -> Int? {
   }
 
   for step in reverse 0..steps_in_turn {
+    // All that's been passed is level.
     invariant is_level(heights, step, steps_in_turn)
 
     if height(heights, step + 1) != height(heights, step) { return step }

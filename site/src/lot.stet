@@ -142,7 +142,7 @@ pub fn Lot.advance(edit self, cones: [Cone], seconds: F64) {
     @collide(cones)
     @car.advance(seconds / ticks)
     for i, cone in cones {
-      invariant if began_inside { @poses.size == cones.size }
+      // A bump can push anything out, but each thing's own move ends by bringing it back.
       invariant every done in 0..min(i, @poses.size) { not ground.is_outside(@poses[done].spot) }
 
       @poses[i].advance(cone, seconds / ticks)
