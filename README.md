@@ -31,29 +31,49 @@ the lot.
 1. A resting mark appears only where a small tilt either way would raise the center of weight.
 2. Around any base with separate balance points, stable and unstable ones alternate and are equal
    in number.
+3. Every angle at which the outline can rest is marked.
 
-The page measures how high the center of weight is at every quarter of a degree of a full turn. The
-marks, the graph and the rocking all come from that one list of heights. So "a small tilt" is a
-quarter of a degree, and a mark can be that far from the true angle. A rest and a tipping point that
-are less than half a degree apart can both be missed.
-Level ground that's at most half a degree wide counts as one point, in its middle. Any wider is a
-level stretch, which gets no mark.
+The page measures how high the center of weight is at every quarter of a degree of a full turn, to
+1e-12 mm. The marks, the graph and the rocking all come from that one list of heights.
 
-**Proved,** in `site/src/balance.stet`, for every possible list of heights:
+- "A small tilt" is a quarter of a degree, and a mark can be that far from the true angle.
+- A rest and a tipping point that are less than half a degree apart can both be missed.
+- Level ground that's at most half a degree wide counts as one point, in its middle, and the small
+  tilt is then the one that leaves it. Any wider is a level stretch, which gets no mark. No design
+  is known to have one.
+- Five equal spokes are measured as a true half circle. Any other base is measured as the curves
+  that are drawn, and a dip in those gets its mark even if it's too shallow to see.
 
-- A point is chosen for a resting mark only if the height rises on both sides of it, and for a
-  tipping point only if it falls on both sides.
-- Every such point is chosen, unless it's a level stretch.
-- The valleys and hilltops alternate all the way round and are equal in number. If none of them is
-  a level stretch, they're exactly the marks.
+**Proved,** for every cone and whatever its heights are, in `balance.stet` and `cone.stet`:
+
+- A cone has a resting mark only where its heights rise on both sides, and a tipping point only
+  where they fall on both sides.
+- Every such point has one mark, unless it's a level stretch.
+- Each mark's angle is the middle of its point, and the marks are in order from left to right.
+- If the cone has no level stretch, its marks alternate all the way round and are equal in number.
+
+Two rules of the motion are proved too, in `rocking.stet` and `lot.stet`:
+
+- A rolling cone only comes to rest at the angle of one of its resting marks.
+- If the car and the cones' spots are all in the lot before a frame, none is past an edge after it.
+
+**The proofs stop** at the heights and the angles. They show that the heights were measured from the
+cone's own outline and center of weight, but not that the measuring is right. They don't reach the
+views, or show that a cone ever stops, or that a position stays a number.
 
 **Only tested:**
 
-- Working out the heights from a design, and putting each mark at its angle on the rim. These are
-  compared with a slow, plain calculation on generated designs, and with the outline that the page
-  has drawn.
+- The measuring. It's compared with slow, plain answers in `plain.tests`, on generated cones from
+  `recipes.tests` that are uneven, mirrored or round, and often on the brink of a new mark.
+  - A small tilt from a mark raises or lowers the center of weight, with no allowance for error.
+  - Each mark is within 0.3° of a true balance of its kind, and each true balance has a mark unless
+    the next is less than half a degree away. Those balances are found without any heights.
+  - A round base's marks are the ones that the formula for a circle gives.
+  - The center of weight is within 0.1 mm of a finer sum's. The other checks take it as it is.
+- Each mark's place is on the drawn rim, under the center of weight, and in order round the rim.
+- The bench, the graph, the list of rests and the lot show those marks, on a few fixed designs.
 - The weight stays inside the shell.
-- A cone that's left alone gains no energy and stops on a resting mark, and nothing leaves the lot.
+- A cone that's left alone gains no energy and does stop, and one that's reshaped finds a new mark.
 - The sway times, the graph, the dares, the gestures, Undo and saving.
 
 No test listens to the sound. A cone is a flat shape that only rocks sideways, gravity is about half
@@ -66,7 +86,7 @@ It's all in `site/src`.
 
 | For | Files |
 |-|-|
-| The two rules | `balance` |
+| The balance points | `balance` |
 | A cone's shape and weight | `design`, `editing`, `outline`, `curve`, `polygon`, `cone`, `temper` |
 | Motion | `rocking`, `pose`, `car`, `bumps`, `hand`, `ground`, `lot` |
 | The first cones, the dares and what's saved | `cast`, `dares`, `garage` |

@@ -218,11 +218,14 @@ pub fn Landscape.marks_from_left(self) -> List<Balance> {
 
   marks = @marks()
   left = marks.find_where(it => it.is_on_left()) else marks.size
+
+  // Swapping the two parts changes neither count.
   prove marks == marks[..left] + marks[left..]
   prove marks.count(it => it.kind == :stable)
     == marks[..left].count(it => it.kind == :stable) + marks[left..].count(it => it.kind == :stable)
   prove marks.count(it => it.kind == :unstable)
     == marks[..left].count(it => it.kind == :unstable)
       + marks[left..].count(it => it.kind == :unstable)
+
   marks[left..] + marks[..left]
 }
