@@ -82,3 +82,18 @@ test "a cone settles in a valley whose floor is level for half a degree" {
   cone = Cone(Design { reaches: [60, 69, 71, 69, 60], height: 194, grams: 100, weight_y: 11 })
   expect let_go(cone, each(-0.4, 0.0, 0.4)) == Rocking { tilt: 0.0, is_at_rest: true }
 }
+
+// On its way down to the right, this cone has two equal heights, at 12.25° and 12.5°.
+test "a cone doesn't stall on a level ledge" {
+  cone = Cone(Design {
+    reaches: [65, 68, 69, 71, 68],
+    height: 167,
+    grams: 170,
+    weight_x: 4,
+    weight_y: 3,
+  })
+
+  expect cone.landscape.height(49) == cone.landscape.height(50)
+  end = let_go(cone, 10.0)
+  expect end.is_at_rest and end.tilt.to_degrees() > 12.5
+}
