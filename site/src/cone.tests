@@ -2,6 +2,7 @@ import math { pi }
 import ./cast { Member, first_design }
 import ./plain
 import ./recipes { Recipe }
+import ./rocking { Rocking, tick }
 
 fn degrees(marks: [Mark]) -> List<F64> { marks.map(it => it.tilt.to_degrees().round_to(2)) }
 
@@ -205,4 +206,35 @@ test "a walk round the drawn rim meets the marks in order, each under the center
   }
 
   expect steps_back == 1
+}
+
+// Hardly any design has level ground on a slope, so this cuts some into the heights.
+fn Cone.with_ledge(self, first: Int, last: Int) -> Cone {
+  var heights = @landscape.heights
+  for step in first..=last {
+    heights[step.floor_mod(steps_in_turn)] = @landscape.height(first)
+  }
+
+  Cone { ..self, landscape: Landscape(heights) }
+}
+
+type HalfWidth = Int where 1 <= it <= 4
+
+test "from a ledge halfway along any slope, a cone rolls down and comes to rest" (
+  recipe: Recipe,
+  half_width: HalfWidth,
+) {
+  cone = recipe.cone()
+  for i, left in cone.marks {
+    right = cone.marks[(i + 1) % cone.marks.size]
+    length = (right.point.first - left.point.last).floor_mod(steps_in_turn)
+    if length <= 2 * half_width + 2 { continue }
+    middle = left.point.last + length / 2
+    ledged = cone.with_ledge(middle - half_width, middle + half_width)
+    start = F64(middle) * step_radians
+    var rocking = Rocking { tilt: start }
+    for _ in 0..240 * 120 { rocking.roll(ledged, tick) }
+
+    expect rocking.is_at_rest and ledged.lift(rocking.tilt).height < ledged.lift(start).height
+  }
 }
