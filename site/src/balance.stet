@@ -180,6 +180,15 @@ fn last_slope(heights: Heights) -> Int? {
 
 pub fn Landscape.height(self, step: Int) -> Int { height(@heights, step) }
 
+// Whether the first slope to the right of a step runs downhill.
+pub fn Landscape.falls_to_right(self, step: Int) -> Bool {
+  for next in step + 1..step + steps_in_turn {
+    if @height(next) != @height(step) { return @height(next) < @height(step) }
+  }
+
+  false
+}
+
 // The points that get a mark on the rim.
 pub fn Landscape.marks(self) -> List<Balance> {
   // A resting mark appears only where a small tilt either way raises the center of weight.

@@ -166,11 +166,22 @@ pub data Lift { height: F64, slope: F64 }
 
 // This reads the same heights that the marks came from, so a cone can only stop where they say.
 pub fn Cone.lift(self, tilt: F64) -> Lift {
-  steps = wrapped(tilt) / step_radians
-  step = steps.floor().to_int() else panic("a tilt is always a finite number")
+  (step, share) = step_at(tilt)
   here = F64(@landscape.height(step)) / units_per_mm
   rise = F64(@landscape.height(step + 1)) / units_per_mm - here
-  Lift { height: here + rise * (steps - F64(step)), slope: rise / step_radians }
+  Lift { height: here + rise * share, slope: rise / step_radians }
+}
+
+// 1 if the way down is to the right, and -1 if it's to the left. A level ledge has a way down too.
+pub fn Cone.downhill(self, tilt: F64) -> F64 {
+  if @landscape.falls_to_right(step_at(tilt).0) { 1.0 } else { -1.0 }
+}
+
+// The step on the left of a tilt, and what share of the way to the next step the tilt is.
+fn step_at(tilt: F64) -> (Int, F64) {
+  steps = wrapped(tilt) / step_radians
+  step = steps.floor().to_int() else panic("a tilt is always a finite number")
+  (step, steps - F64(step))
 }
 
 pub fn Cone.hub_height(self, tilt: F64) -> F64 {

@@ -52,7 +52,7 @@ pub fn Rocking.roll(edit self, cone: Cone, seconds: F64) {
     return
   }
 
-  easing = if is_creeping { creep.copysign(pull) } else { 0.0 }
+  easing = if is_creeping { creep * cone.downhill(@tilt) } else { 0.0 }
   tilt = wrapped(@tilt + (spin + easing) * seconds)
   after = cone.lift(tilt)
   spare_energy = @energy(cone) - gravity * after.height
