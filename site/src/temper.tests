@@ -16,3 +16,9 @@ test "a sway takes as long as a damped pendulum's" {
     expect sway_seconds(cone).is_near(period, 0.03 * period)
   }
 }
+
+// It rests 0.75° to either side of upright, and takes two seconds to get there from a lean of 11°.
+test "a very lazy cone with a tipping point close to its rest isn't called snappy" {
+  cone = Cone(Design { reaches: [64, 60, 62, 60, 64], height: 195, grams: 80, weight_y: 43 })
+  expect temper(cone) == :lazy and sway_seconds(cone) > 4.0
+}
