@@ -1,6 +1,8 @@
 import math { tau }
 import ./cast { Member, first_design }
 import ./design { Design }
+import ./editing { surprise }
+import ./rocking { gravity, inertia }
 
 test "the first cones have every temper among them" {
   tempers = Member.all.map(member => temper(Cone(first_design(member))))
@@ -21,4 +23,34 @@ test "a sway takes as long as a damped pendulum's" {
 test "a very lazy cone with a tipping point close to its rest isn't called snappy" {
   cone = Cone(Design { reaches: [64, 60, 62, 60, 64], height: 195, grams: 80, weight_y: 43 })
   expect temper(cone) == :lazy and sway_seconds(cone) > 4.0
+}
+
+// How long a cone would take to fall `distance` to its rest with no drag, from its energy alone.
+fn fall_seconds(cone: Cone, rest: F64, distance: F64) -> F64 {
+  top = cone.lift(rest + distance).height
+  var seconds = 0.0
+  for slice in 0..100 {
+    lift = cone.lift(rest + distance * (F64(slice) + 0.5) / 100.0)
+    spin = (2.0 * gravity * (top - lift.height) / inertia(cone, lift)).sqrt()
+    seconds += distance / 100.0 / spin
+  }
+
+  seconds
+}
+
+// As its weight slides up, a cone gets lazier, until its rest splits in two or gives way.
+test "wherever the weight is, a sway is never quicker than the fall that it begins with" (
+  seed: u32,
+  is_mirrored: Bool,
+) {
+  for weight_y in 0..=60 {
+    cone = Cone(Design { ..surprise(Int(seed), is_mirrored), weight_y })
+    rest = cone.lowest_rest()
+
+    // A small sway starts 0.2 radians out, or halfway to the nearest tipping point.
+    tipping_points = cone.marks.filter(it => it.kind == :unstable)
+    nearest = tipping_points.map(it => wrapped(it.tilt - rest).abs()).min() else panic("no tipping")
+    fall = fall_seconds(cone, rest, min(0.2, nearest / 2.0))
+    expect sway_seconds(cone) >= min(fall, longest_sway)
+  }
 }
