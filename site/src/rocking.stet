@@ -37,7 +37,8 @@ spec fn is_resting_mark(cone: Cone, tilt: F64) -> Bool {
   any mark in cone.marks { mark.kind == :stable and identical(mark.tilt, tilt) }
 }
 
-pub fn Rocking.roll(edit self, cone: Cone, seconds: F64) {
+// Without `can_settle`, only gravity and drag move the cone. It's neither eased nor stopped.
+pub fn Rocking.roll(edit self, cone: Cone, seconds: F64, can_settle: Bool = true) {
   // A cone only comes to rest on a resting mark, and then it stays there.
   claim if @is_at_rest and not old @is_at_rest { @spin == 0.0 and is_resting_mark(cone, @tilt) }
   claim if old @is_at_rest { identical(self, old self) }
@@ -46,8 +47,9 @@ pub fn Rocking.roll(edit self, cone: Cone, seconds: F64) {
   before = cone.lift(@tilt)
   pull = -gravity * before.slope / inertia(cone, before)
   spin = (@spin + pull * seconds) * (1.0 - drag * seconds)
-  is_creeping = pull.abs() < creep * drag and spin.abs() < creep
-  if (is_creeping or spin * @spin <= 0.0) and rest_beside(cone, @tilt) is some(rest) {
+  is_creeping = can_settle and pull.abs() < creep * drag and spin.abs() < creep
+  is_stopping = is_creeping or (can_settle and spin * @spin <= 0.0)
+  if is_stopping and rest_beside(cone, @tilt) is some(rest) {
     self = Rocking { tilt: rest, is_at_rest: true }
     return
   }

@@ -39,10 +39,13 @@ pub fn sway_seconds(cone: Cone) -> F64 {
   }
 
   var rocking = Rocking { tilt: rest + push }, seconds = 0.0, is_returning = false
-  while seconds < longest_sway and not rocking.is_at_rest {
-    rocking.roll(cone, tick)
+  while seconds < longest_sway {
+    was_leaving = rocking.spin < 0.0
+
+    // Easing a cone to its mark would cut the laziest sways short.
+    rocking.roll(cone, tick, can_settle: false)
     if is_returning and rocking.spin <= 0.0 { break }
-    is_returning = rocking.spin > 0.0
+    if was_leaving and rocking.spin >= 0.0 { is_returning = true }
     seconds += tick
   }
 
