@@ -85,3 +85,14 @@ test "a second finger that strays over the bench doesn't move or drop the held k
   tab.finger_move(css(".bench"), 0.0, -120.0, finger: 1)
   expect reading(tab, "Tip") == "120 mm"
 }
+
+test "a knob that doesn't move doesn't take its twin along" {
+  tab = open_tab("/")
+  tab.click("Mirror")
+  drag_on_bench(tab, (60.0, 0.0), (80.0, 0.0))
+  tab.click("Mirror")
+  tab.press_in("Left shoulder", "up")
+  expect reading(tab, "Left shoulder") == "60 mm" and reading(tab, "Right shoulder") == "80 mm"
+  tab.press_in("Left shoulder", "left")
+  expect reading(tab, "Left shoulder") == "61 mm" and reading(tab, "Right shoulder") == "61 mm"
+}

@@ -79,3 +79,17 @@ test "cones can still be changed when nothing can be saved" {
   tab.click("Undo")
   expect reading(tab, "Tip") == "151 mm"
 }
+
+// Dot's base holds its weight 27 mm down, which is a little short of where it was put.
+test "a touch that doesn't move the weight leaves Redo as it was" {
+  tab = open_tab("/")
+  tab.click("Dot")
+  tab.type("Heaviness", "300")
+  tab.press_in("Tip", "up")
+  tab.click("Undo")
+  drag_on_bench(tab, (0.0, 25.0), (0.0, 25.2))
+  tab.press_in("Weight", "down")
+  expect not tab.is_disabled("Redo")
+  tab.click("Redo")
+  expect reading(tab, "Tip") == "116 mm"
+}
