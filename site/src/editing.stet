@@ -9,6 +9,9 @@ pub const knob_radius = 7.0
 // A press this far from a part's edge still takes hold of it.
 const grab_distance = 20.0
 
+// A weight that's pushed against a wall can still shift by less than this, which doesn't show.
+const least_move = 0.1
+
 pub type Part = spoke(Spoke) | tip | weight
 
 pub const parts: List<Part> = [:weight, :tip, :spoke(0), :spoke(1), :spoke(2), :spoke(3), :spoke(4)]
@@ -34,8 +37,21 @@ pub fn part_at(cone: Cone, point: Vector) -> Part? {
   if distance(cone, nearest, point) <= grab_distance { nearest } else { none }
 }
 
-// Moves a part as near to `goal` as it can go. A knob only slides along its own spoke.
-pub fn moved(take plan: Design, part: Part, goal: Vector, is_mirrored: Bool) -> Design {
+// Moves a part as near to `goal` as it can go. If it stays where it is, so does the whole design,
+// or a mere touch would move a knob's twin, or make a step that empties Redo.
+pub fn moved(cone: Cone, part: Part, goal: Vector, is_mirrored: Bool) -> Design {
+  start = position(cone, part)
+  plan = placed(cone.design, part, goal, is_mirrored)
+  is_aimed_at_start = plan == placed(cone.design, part, start, is_mirrored)
+  if is_aimed_at_start or (position(Cone(plan), part) - start).length() < least_move {
+    return cone.design
+  }
+
+  plan
+}
+
+// A knob only slides along its own spoke.
+fn placed(take plan: Design, part: Part, goal: Vector, is_mirrored: Bool) -> Design {
   match part {
     :spoke(spoke) => {
       reach = goal.dot(spoke_direction(spoke)).round()

@@ -78,7 +78,7 @@ pub fn continue_drag(pointer: Int, point: Vector) {
   held = @drag else return
   if held.pointer != pointer { return }
   goal = editing.snapped(held.part, point + held.offset)
-  preview(editing.moved(@cone.design, held.part, goal, @is_mirrored))
+  preview(editing.moved(@cone, held.part, goal, @is_mirrored))
 }
 
 pub fn lift_pointer(pointer: Int) {
@@ -94,7 +94,7 @@ task finish_on_blur {
 }
 
 pub fn nudge(part: Part, by: Vector) {
-  change_to(editing.moved(@cone.design, part, editing.position(@cone, part) + by, @is_mirrored))
+  change_to(editing.moved(@cone, part, editing.position(@cone, part) + by, @is_mirrored))
 }
 
 pub fn preview_grams(grams: Grams) { preview(Design { ..@cone.design, grams }) }
