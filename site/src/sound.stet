@@ -10,9 +10,16 @@ var audio: AudioContext? = none
 
 pub fn toggle() { @muting.set(not @is_muted) }
 
+// A finger that's still down doesn't count as a click. Until there's been one, the browser would
+// save up every knock, and then play them all at once.
+fn is_allowed() -> Bool {
+  can_tell = window.navigator.supports("userActivation")
+  not can_tell or window.navigator.user_activation.has_been_active
+}
+
 // `loudness` runs from 0 to 1.
 pub fn knock(hertz: F64, loudness: F64) {
-  if @is_muted { return }
+  if @is_muted or not is_allowed() { return }
   if @audio is none and window.supports("AudioContext") { @audio = AudioContext() }
   context = @audio else return
   now = context.current_time
