@@ -54,3 +54,9 @@ test "wherever the weight is, a sway is never quicker than the fall that it begi
     expect sway_seconds(cone) >= min(fall, longest_sway)
   }
 }
+
+// Its valley is 1e-7 mm deep, so a tick's fall is lost in the rounding, and its spin stays at 0.
+test "a cone that barely starts to fall hasn't finished its sway" {
+  cone = Cone(Design { reaches: [53, 63, 69, 63, 53], height: 187, grams: 80, weight_y: 40 })
+  expect sway_seconds(cone) == longest_sway
+}
