@@ -38,14 +38,16 @@ pub fn sway_seconds(cone: Cone) -> F64 {
     if mark.kind == :unstable { push = min(push, wrapped(mark.tilt - rest).abs() / 2.0) }
   }
 
-  var rocking = Rocking { tilt: rest + push }, seconds = 0.0, is_returning = false
+  start = rest + push
+  var rocking = Rocking { tilt: start }, seconds = 0.0, is_returning = false
   while seconds < longest_sway {
-    was_leaving = rocking.spin < 0.0
-
     // Easing a cone to its mark would cut the laziest sways short.
     rocking.roll(cone, tick, can_settle: false)
     if is_returning and rocking.spin <= 0.0 { break }
-    if was_leaving and rocking.spin >= 0.0 { is_returning = true }
+
+    // A cone that has no spin before it's halfway down hasn't turned back. It's just very slow.
+    has_fallen = wrapped(rocking.tilt - start).abs() > push / 2.0
+    if has_fallen and rocking.spin >= 0.0 { is_returning = true }
     seconds += tick
   }
 

@@ -60,3 +60,8 @@ test "a cone that barely starts to fall hasn't finished its sway" {
   cone = Cone(Design { reaches: [53, 63, 69, 63, 53], height: 187, grams: 80, weight_y: 40 })
   expect sway_seconds(cone) == longest_sway
 }
+
+test "a sway that rolls a cone onto its other side ends when it rebounds there" {
+  cone = Cone(Design { reaches: [49, 49, 50, 49, 49], height: 181, grams: 240, weight_y: 4 })
+  expect sway_seconds(cone).is_near(1.9, 0.05)
+}
