@@ -11,6 +11,21 @@ in Chromium.
     stet test
     stet prove
 
+## Questions for the owner
+
+1. **Is it all right to miss a rest that's under half a degree from its tipping point?** The spec
+   says "every angle". About one *Surprise* in 80 has such a rest. The deepest among 20,000 was
+   0.0015 mm, and no cone stops in one here. The list and the dares don't count them. Finding them
+   all would mean solving the curves in place of measuring them, with new proofs.
+2. **Should a dip that's too shallow to see get a mark?** It does now, since a small tilt does raise
+   the center of weight. About one *Surprise* in 80 has a mark less than 0.001 mm from its
+   neighbor's height. Hiding those would tidy the rim, but leave out real rests.
+3. **Should the keyboard be able to carry a cone, pull it over, or poke it to the left?** Now it can
+   only poke one to the right, put it down on a rest, or hit it with the car.
+4. **Should one unreadable saved cone cost the other seven?** Now all eight go back to their first
+   designs without a notice, and the next change moves the old text to the key `cones.unread`. The
+   page never saves such a cone itself. Reading each cone separately would keep the rest.
+
 ## Playing
 
 - **The car.** Press *Shove the car*, drag it, press the asphalt to call it, or use the arrow keys.
@@ -18,13 +33,16 @@ in Chromium.
   can each hold one. Touching a cone, or its tile, puts it on the bench.
 - **The bench.** Drag the white knobs and the gray weight, or Tab to one and use the arrow keys,
   with Shift for larger steps. With *Mirror* on, a knob takes its twin along. Green dots are resting
-  marks, and red triangles are tipping points. Ctrl+Z undoes a change.
+  marks, and red triangles are tipping points. Ctrl+Z undoes a change. A touch or a key that doesn't
+  move its part changes nothing.
+- **Above the bench** is how long a small sway takes, from a push to the right of the cone's lowest
+  rest. Only gravity and drag count toward it.
 - **Under the bench** is a graph of the center of weight's height at each tilt, on a logarithmic
   scale, and a picture of each way to rest. Press one to put the cone down that way.
 - **Dares** are six things to try. A cone counts as down when it's tilted more than 65°.
 
 The browser keeps the designs, the stars and the sound setting. It doesn't keep where things are in
-the lot.
+the lot. Hits are silent until the page has had a click, a finished tap or a key press.
 
 ## The rules
 
@@ -58,8 +76,9 @@ Two rules of the motion are proved too, in `rocking.stet` and `lot.stet`:
 - If the car and the cones' spots are all in the lot before a frame, none is past an edge after it.
 
 **The proofs stop** at the heights and the angles. They show that the heights were measured from the
-cone's own outline and center of weight, but not that the measuring is right. They don't reach the
-views, or show that a cone ever stops, or that a position stays a number.
+outline and center of weight that the cone carries, but not that those fit its design, or that the
+measuring is right. They don't reach the views, or show that a cone ever stops, that it leaves a
+rest that reshaping has taken away, or that a position stays a number.
 
 **Only tested:**
 
@@ -73,12 +92,15 @@ views, or show that a cone ever stops, or that a position stays a number.
 - Each mark's place is on the drawn rim, under the center of weight, and in order round the rim.
 - The bench, the graph, the list of rests and the lot show those marks, on a few fixed designs.
 - The weight stays inside the shell.
-- A cone that's left alone gains no energy and does stop, and one that's reshaped finds a new mark.
+- A cone that's left alone gains no energy and does stop, even from a level ledge, and one that's
+  reshaped finds a new mark.
 - The sway times, the graph, the dares, the gestures, Undo and saving.
+- Knocks aren't saved up before the first tap, and play after it. `test/sound.py` checks that in
+  Chromium, under `stet test --scripts`. No test listens to how they sound.
 
-No test listens to the sound. A cone is a flat shape that only rocks sideways, gravity is about half
-its real strength, and the collisions are tuned for fun and not for accuracy. A cone on an almost
-level slope is eased downhill, so that it doesn't take minutes to settle.
+A cone is a flat shape that only rocks sideways, gravity is about half its real strength, and the
+collisions are tuned for fun and not for accuracy. A cone on an almost level slope is eased
+downhill, so that it doesn't take minutes to settle.
 
 ## The code
 
