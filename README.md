@@ -11,26 +11,13 @@ in Chromium.
     stet test
     stet prove
 
-## Questions for the owner
-
-1. **Is it all right to miss a rest that's under half a degree from its tipping point?** The spec
-   says "every angle". About one *Surprise* in 80 has such a rest. The deepest among 20,000 was
-   0.0015 mm, and no cone stops in one here. The list and the dares don't count them. Finding them
-   all would mean solving the curves in place of measuring them, with new proofs.
-2. **Should a dip that's too shallow to see get a mark?** It does now, since a small tilt does raise
-   the center of weight. About one *Surprise* in 80 has a mark less than 0.001 mm from its
-   neighbor's height. Hiding those would tidy the rim, but leave out real rests.
-3. **Should the keyboard be able to carry a cone, pull it over, or poke it to the left?** Now it can
-   only poke one to the right, put it down on a rest, or hit it with the car.
-4. **Should one unreadable saved cone cost the other seven?** Now all eight go back to their first
-   designs without a notice, and the next change moves the old text to the key `cones.unread`. The
-   page never saves such a cone itself. Reading each cone separately would keep the rest.
-
 ## Playing
 
 - **The car.** Press *Shove the car*, drag it, press the asphalt to call it, or use the arrow keys.
 - **A cone.** Tap it to poke it, pull it over by its top, or carry it by its base. Several fingers
   can each hold one. Touching a cone, or its tile, puts it on the bench.
+  The keyboard can poke a cone to the right, put it down on a rest or hit it with the car. It can't
+  carry one, pull it over or poke it to the left.
 - **The bench.** Drag the white knobs and the gray weight, or Tab to one and use the arrow keys,
   with Shift for larger steps. With *Mirror* on, a knob takes its twin along. Green dots are resting
   marks, and red triangles are tipping points. Ctrl+Z undoes a change. A touch or a key that doesn't
@@ -44,18 +31,24 @@ in Chromium.
 The browser keeps the designs, the stars and the sound setting. It doesn't keep where things are in
 the lot. Hits are silent until the page has had a click, a finished tap or a key press.
 
+A saved cone that can't be read goes back to its first design, and a notice names it. If nothing of
+the saved designs can be read, all go back, and one notice says so. The stars and the sound setting
+stay, and the next change copies the old text to the key `cones.unread`.
+
 ## The rules
 
 1. A resting mark appears only where a small tilt either way would raise the center of weight.
 2. Around any base with separate balance points, stable and unstable ones alternate and are equal
    in number.
-3. Every angle at which the outline can rest is marked.
+3. Every angle at which the outline can rest is marked, however shallow its dip is. Only a rest
+   that's under half a degree from its tipping point may go unmarked.
 
 The page measures how high the center of weight is at every quarter of a degree of a full turn, to
 1e-12 mm. The marks, the graph and the rocking all come from that one list of heights.
 
 - "A small tilt" is a quarter of a degree, and a mark can be that far from the true angle.
-- A rest and a tipping point that are less than half a degree apart can both be missed.
+- A rest that goes unmarked takes its tipping point with it. The list and the dares don't count
+  them, and no cone stops there.
 - Level ground that's at most half a degree wide counts as one point, in its middle, and the small
   tilt is then the one that leaves it. Any wider is a level stretch, which gets no mark. No design
   is known to have one.
