@@ -81,3 +81,36 @@ test "a second hand takes the car from the first" {
   lot.press(usual_cones, 2, Vector { x: 200.0, y: 350.0 })
   expect lot.hands.keys() == [2]
 }
+
+// One cone slides into a still one of the same design, from 130 mm to one side and clear of the
+// rest. Returns how many degrees the hitter tips at most, and then the one that it hits.
+fn tips_in_slide(cone: Cone, hitter: Member, struck: Member, side: F64 = 1.0) -> (F64, F64) {
+  var cones = usual_cones, lot = Lot()
+  cones[Int(hitter)] = cone
+  cones[Int(struck)] = cone
+  for i, edit pose in lot.poses { pose.spot = Vector { x: 150.0 + 170.0 * F64(i), y: 100.0 } }
+  spot = Vector { x: 750.0, y: 900.0 }
+  lot.pose(struck) = Pose { spot }
+  lot.pose(hitter) = Pose {
+    spot: spot - Vector { x: 130.0 * side },
+    velocity: Vector { x: 1000.0 * side },
+  }
+
+  var tips = (0.0, 0.0)
+  for _ in 0..480 {
+    lot.advance(cones, tick)
+    tips.0 = max(tips.0, lot.pose(hitter).rocking.tilt.abs().to_degrees())
+    tips.1 = max(tips.1, lot.pose(struck).rocking.tilt.abs().to_degrees())
+  }
+
+  tips
+}
+
+test "twins rock alike whichever is hit, and the one that's hit tips further" {
+  (cone, side) = (Cone(first_design(:pip)), each(1.0, -1.0))
+  (pip_hitting, dot_hit) = tips_in_slide(cone, :pip, :dot, side)
+  (dot_hitting, pip_hit) = tips_in_slide(cone, :dot, :pip, side)
+  expect dot_hit.is_near(pip_hit, 1.0) and min(dot_hit, pip_hit) >= 20.0
+  expect pip_hitting.is_near(dot_hitting, 1.0) and min(pip_hitting, dot_hitting) > 10.0
+  expect pip_hitting <= dot_hit and dot_hitting <= pip_hit
+}
