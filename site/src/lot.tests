@@ -114,3 +114,66 @@ test "twins rock alike whichever is hit, and the one that's hit tips further" {
   expect pip_hitting.is_near(dot_hitting, 1.0) and min(pip_hitting, dot_hitting) > 10.0
   expect pip_hitting <= dot_hit and dot_hitting <= pip_hit
 }
+
+// With so few choices, cones are often in line, in the very same place or moving alike.
+type Notch = Int where -1 <= it <= 1
+data Entrant { like: Member, place: (Notch, Notch), heading: (Notch, Notch), lean: Notch }
+
+fn Entrant.pose(self) -> Pose {
+  Pose {
+    spot: Vector { x: 750.0 + 110.0 * F64(@place.0), y: 600.0 + 110.0 * F64(@place.1) },
+    velocity: Vector { x: F64(@heading.0), y: F64(@heading.1) } * 700.0,
+    rocking: Rocking { tilt: 0.3 * F64(@lean) },
+  }
+}
+
+// All that a player sees or hears of a pile-up, with each cone known only by its design.
+data Outcome { cones: List<Text>, bonks: List<Text>, car: Car }
+
+// The entrants are given their names in order.
+fn pile_up(entrants: [Entrant]) -> Outcome {
+  cones = entrants.map(it => usual_cones[Int(it.like)])
+  var lot = Lot {
+    poses: entrants.map(it => it.pose()),
+    car: Car { spot: Vector { x: 430.0, y: 600.0 }, velocity: Vector { x: 1500.0 } },
+  }
+
+  lot.advance(cones, 0.25)
+  Outcome {
+    cones: List
+      .filled_by(cones.size, i => {
+        pose = lot.poses[i]
+        "{entrants[i].like.name} {pose.spot.svg()} {pose.velocity.svg()} {pose.rocking.tilt}"
+      })
+      .sorted(),
+    bonks: lot.bonks
+      .map(it => {
+        "{entrants[Int(it.member)].like.name} {it.spot.svg()} {it.strength} {it.age}"
+      })
+      .sorted(),
+    car: lot.car,
+  }
+}
+
+test "a pile-up goes the same way whatever the cones are called" (
+  entrants: [Entrant; 8],
+  names: [u8; 8],
+) {
+  for count in 2..=8 {
+    outcome = pile_up(entrants[..count])
+    shuffled = List.filled_by(count, i => i).sorted_by(i => names[i]).map(i => entrants[i])
+    expect pile_up(entrants[..count].reversed()) == outcome
+    expect pile_up(shuffled) == outcome
+  }
+}
+
+test "any cone that stands straight tips at least as far as a twin that hits it" (
+  recipe: Recipe,
+  hitter: Member,
+  struck: Member,
+) {
+  cone = Recipe { ..recipe, base: :mirrored, is_centered: true }.cone()
+  if hitter == struck or not cone.rests().any(it => it.tilt == 0.0) { return }
+  (hitting, hit) = tips_in_slide(cone, hitter, struck, each(1.0, -1.0))
+  expect 0.0 < hitting <= hit
+}
