@@ -40,6 +40,13 @@ pub fn car_meets_cone(edit toy: Car, cone: Cone, edit pose: Pose) -> F64 {
   speed
 }
 
+// A cone's share of the spin, from how fast it and the other were each moving toward the hit. A
+// still cone gets 0.7, the one that hits it gets 0.3, and two that meet head on get half each.
+fn spin_share(own_speed: F64, other_speed: F64) -> F64 {
+  (own, other) = (max(own_speed, 0.0), max(other_speed, 0.0))
+  (0.3 * own + 0.7 * other) / (own + other)
+}
+
 // Returns how fast they met, which is 0 if they didn't.
 pub fn cones_meet(one: Cone, edit first: Pose, other: Cone, edit second: Pose) -> F64 {
   gap = second.spot - first.spot
@@ -49,12 +56,13 @@ pub fn cones_meet(one: Cone, edit first: Pose, other: Cone, edit second: Pose) -
   first.spot -= push * (overlap / 2.0)
   second.spot += push * (overlap / 2.0)
 
-  speed = (first.velocity - second.velocity).dot(push)
+  (first_speed, second_speed) = (first.velocity.dot(push), -second.velocity.dot(push))
+  speed = first_speed + second_speed
   if speed <= 0.0 { return 0.0 }
   first.velocity -= push * (speed * 0.7)
   second.velocity += push * (speed * 0.7)
   spin = speed * spin_per_speed * tipping_share(push)
-  first.knock(one, -spin * 0.3)
-  second.knock(other, spin * 0.7)
+  first.knock(one, -spin * spin_share(first_speed, second_speed))
+  second.knock(other, spin * spin_share(second_speed, first_speed))
   speed
 }

@@ -32,6 +32,7 @@ pub data Design {
 }
 
 pub Design is Json
+pub Design is Ordered
 
 pub fn spoke_direction(spoke: Spoke) -> Vector { Vector.down(F64(spoke - 2) * spoke_gap) }
 

@@ -165,14 +165,26 @@ fn Lot.push_things(edit self, cones: [Cone], seconds: F64) {
 fn Lot.collide(edit self, cones: [Cone]) {
   claim @poses.size == old @poses.size
 
-  for i, cone in cones {
-    var speed = bumps.car_meets_cone(edit @car, cone, edit @poses[i])
-    for j in 0..i {
-      speed = max(speed, bumps.cones_meet(cone, edit @poses[i], cones[j], edit @poses[..i][j]))
+  order = @bumping_order(cones)
+  for turn, i in order {
+    var speed = bumps.car_meets_cone(edit @car, cones[i], edit @poses[i])
+    for j in order[..turn] {
+      @poses.edit_two(i, j, (first, second) => {
+        speed = max(speed, bumps.cones_meet(cones[i], edit first, cones[j], edit second))
+      })
     }
 
     if speed > softest_bonk { @add_bonk(Member.all[i], speed) }
   }
+}
+
+// The order of the bumps decides how a pile-up goes, and which way two cones go when they're
+// exactly in line. So it comes from their motion and designs, and never from their names. The later
+// of two gets the bonk, so the fastest go first.
+fn Lot.bumping_order(self, cones: [Cone]) -> List<Int> {
+  List
+    .filled_by(cones.size, i => i)
+    .sorted_by(i => (-@poses[i].velocity.length(), @poses[i], cones[i].design))
 }
 
 // A cone that's being pushed along is hit at every tick, so it only has one bonk at a time.

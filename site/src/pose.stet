@@ -21,6 +21,8 @@ pub data Pose {
   rocking: Rocking = Rocking {},
 }
 
+pub Pose is Ordered
+
 // Where the hub is in the picture.
 pub fn Pose.hub(self, cone: Cone) -> Vector {
   ground.to_picture(@spot) - Vector { y: cone.hub_height(@rocking.tilt) + @hop }

@@ -17,6 +17,7 @@ const creep = 0.04
 
 // The tilt is in radians, and the spin in radians a second. Both are positive to the right.
 pub data Rocking { tilt: F64 = 0.0, spin: F64 = 0.0, is_at_rest: Bool = false }
+pub Rocking is Ordered
 
 pub fn Rocking.set_spin(edit self, spin: F64) {
   @spin = spin.clamp(-fastest_spin, fastest_spin)

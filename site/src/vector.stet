@@ -3,6 +3,7 @@ import math { pi, tau }
 // A position or a velocity in the plane, in millimeters, with y pointing down as it does in SVG.
 pub data Vector { x: F64 = 0.0, y: F64 = 0.0 }
 pub Vector is vector
+pub Vector is Ordered
 
 // The way to the ground, as it's seen by a cone that leans `tilt` radians to the right.
 pub fn Vector.down(tilt: F64) -> Vector { Vector { x: tilt.sin(), y: tilt.cos() } }
