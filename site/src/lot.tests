@@ -1,4 +1,5 @@
 import ./cast { first_design }
+import ./design { Design }
 import ./recipes { Recipe }
 
 type Move = shove | press(u8, u8, Bool) | drag(u8, u8, Bool) | lift(Bool) | steer(i8, i8)
@@ -90,10 +91,12 @@ fn tips_in_slide(cone: Cone, hitter: Member, struck: Member, side: F64 = 1.0) ->
   cones[Int(struck)] = cone
   for i, edit pose in lot.poses { pose.spot = Vector { x: 150.0 + 170.0 * F64(i), y: 100.0 } }
   spot = Vector { x: 750.0, y: 900.0 }
-  lot.pose(struck) = Pose { spot }
+  rocking = Rocking { is_at_rest: true }
+  lot.pose(struck) = Pose { spot, rocking }
   lot.pose(hitter) = Pose {
     spot: spot - Vector { x: 130.0 * side },
     velocity: Vector { x: 1000.0 * side },
+    rocking,
   }
 
   var tips = (0.0, 0.0)
@@ -113,6 +116,14 @@ test "twins rock alike whichever is hit, and the one that's hit tips further" {
   expect dot_hit.is_near(pip_hit, 1.0) and min(dot_hit, pip_hit) >= 20.0
   expect pip_hitting.is_near(dot_hitting, 1.0) and min(pip_hitting, dot_hitting) > 10.0
   expect pip_hitting <= dot_hit and dot_hitting <= pip_hit
+}
+
+test "a cone with a flat bottom tips as far when it's hit from the right as from the left" {
+  wide = Design { reaches: [40, 69, 40, 69, 40], height: 100, grams: 50, weight_y: 27 }
+  cone = Cone(each(first_design(:brick), wide))
+  (_, to_right) = tips_in_slide(cone, :pip, :dot, 1.0)
+  (hitting, to_left) = tips_in_slide(cone, :pip, :dot, -1.0)
+  expect to_left.is_near(to_right, 0.1) and hitting <= to_left
 }
 
 // With so few choices, cones are often in line, in the very same place or moving alike.
