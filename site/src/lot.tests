@@ -186,5 +186,8 @@ test "any cone that stands straight tips at least as far as a twin that hits it"
   cone = Recipe { ..recipe, base: :mirrored, is_centered: true }.cone()
   if hitter == struck or not cone.rests().any(it => it.tilt == 0.0) { return }
   (hitting, hit) = tips_in_slide(cone, hitter, struck, each(1.0, -1.0))
-  expect 0.0 < hitting <= hit
+
+  // If both fall right over, how far each bounces depends on where in a tick it lands.
+  next_rest = cone.rests().first_where(it => it.tilt > 0.0)?.tilt else F64.infinity()
+  expect 0.0 < min(hitting, next_rest.to_degrees()) <= hit
 }
