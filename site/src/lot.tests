@@ -191,3 +191,52 @@ test "any cone that stands straight tips at least as far as a twin that hits it"
   next_rest = cone.rests().first_where(it => it.tilt > 0.0)?.tilt else F64.infinity()
   expect 0.0 < min(hitting, next_rest.to_degrees()) <= hit
 }
+
+test "two cones in the very same place are pushed apart, and play goes on" {
+  var lot = Lot()
+  for member in [Member.pip, :dot] { lot.pose(member) = Pose { spot: Member.pip.parking_spot() } }
+  for _ in 0..30 { lot.advance(usual_cones, 1.0) }
+
+  (pip, dot) = (lot.pose(:pip), lot.pose(:dot))
+  expect pip.is_still() and pip.rocking.tilt == 0.0
+  expect dot.is_still() and dot.rocking.tilt == 0.0
+  expect (pip.spot - dot.spot).length() >= 108.0
+}
+
+test "a cone in the very same place as the car is pushed clear of it" {
+  var lot = Lot()
+  lot.car.spot = Member.tilly.parking_spot()
+  for _ in 0..30 { lot.advance(usual_cones, 1.0) }
+
+  spot = lot.pose(:tilly).spot
+  expect lot.is_still() and (spot - lot.car.nearest_to(spot)).length() > 117.9
+}
+
+// Two twins, the first on the left, a tick after they meet at these speeds.
+fn after_meeting(left_speed: F64, right_speed: F64) -> Lot {
+  var lot = Lot {
+    poses: [
+      Pose { spot: Vector { x: 700.0, y: 600.0 }, velocity: Vector { x: left_speed } },
+      Pose { spot: Vector { x: 819.0, y: 600.0 }, velocity: Vector { x: right_speed } },
+    ],
+  }
+
+  lot.advance([usual_cones[0], usual_cones[0]], tick)
+  lot
+}
+
+test "when two cones collide, both rock, each away from the other" {
+  (left_speed, right_speed) = each((900.0, 0.0), (0.0, -900.0), (900.0, 300.0), (600.0, -200.0))
+  lot = after_meeting(left_speed, right_speed)
+  expect lot.poses[0].rocking.spin < -1.0 and lot.poses[1].rocking.spin > 1.0
+}
+
+test "twins that meet head on rock equally" {
+  lot = after_meeting(500.0, -500.0)
+  expect lot.poses[0].rocking.spin.is_near(-lot.poses[1].rocking.spin, 1e-6)
+}
+
+test "the burst shows on the cone that's hit" {
+  expect after_meeting(900.0, 0.0).bonks.map(it => Int(it.member)) == [1]
+  expect after_meeting(0.0, -900.0).bonks.map(it => Int(it.member)) == [0]
+}
