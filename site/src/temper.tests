@@ -61,7 +61,26 @@ test "a cone that barely starts to fall hasn't finished its sway" {
   expect sway_seconds(cone) == longest_sway
 }
 
-test "a sway that rolls a cone onto its other side ends when it rebounds there" {
-  cone = Cone(Design { reaches: [49, 49, 50, 49, 49], height: 181, grams: 240, weight_y: 4 })
-  expect sway_seconds(cone).is_near(1.9, 0.05)
+// The time as the bench shows it.
+fn shown(design: Design) -> Text { sway_seconds(Cone(design)).to_fixed(1) }
+
+test "a cone and its mirror image show the same sway" {
+  round = Design { reaches: [57; 5], height: 188, grams: 80, weight_x: 4, weight_y: 21 }
+  expect shown(round) == "0.3" and shown(Design { ..round, weight_x: -4 }) == "0.3"
+
+  uneven = Design {
+    reaches: [46, 45, 40, 46, 40],
+    height: 148,
+    grams: 150,
+    weight_x: -9,
+    weight_y: 8,
+  }
+
+  expect shown(uneven) == "0.7"
+  expect shown(Design { ..uneven, reaches: [40, 46, 40, 45, 46], weight_x: 9 }) == "0.7"
+}
+
+test "a push that rolls a cone onto its other side isn't a small sway" {
+  design = Design { reaches: [49, 49, 50, 49, 49], height: 181, grams: 240, weight_y: 4 }
+  expect shown(design) == "0.4"
 }
