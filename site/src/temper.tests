@@ -2,11 +2,17 @@ import math { tau }
 import ./cast { Member, first_design }
 import ./design { Design }
 import ./editing { surprise }
+import ./recipes { Recipe }
 import ./rocking { gravity, inertia }
 
 test "the first cones have every temper among them" {
   tempers = Member.all.map(member => temper(Cone(first_design(member))))
   expect tempers == [:snappy, :lazy, :sleepy, :leaning, :snappy, :snappy, :snappy, :sturdy]
+}
+
+test "the first cones have their sway times" {
+  times = Member.all.map(member => shown(first_design(member)))
+  expect times == ["0.7", "3.1", "0.1", "0.7", "0.6", "1.0", "0.6", "0.2"]
 }
 
 test "a sway takes as long as a damped pendulum's" {
@@ -83,4 +89,20 @@ test "a cone and its mirror image show the same sway" {
 test "a push that rolls a cone onto its other side isn't a small sway" {
   design = Design { reaches: [49, 49, 50, 49, 49], height: 181, grams: 240, weight_y: 4 }
   expect shown(design) == "0.4"
+}
+
+fn in_mirror(design: Design) -> Design {
+  spokes = design.reaches
+  Design {
+    ..design,
+    reaches: [spokes[4], spokes[3], spokes[2], spokes[1], spokes[0]],
+    weight_x: -design.weight_x,
+  }
+}
+
+test "any cone has the same sway time and temper as its mirror image" (recipe: Recipe, seed: u32) {
+  for cone in [recipe.cone(), Cone(surprise(Int(seed), false))] {
+    image = Cone(in_mirror(cone.design))
+    expect sway_seconds(image) == sway_seconds(cone) and temper(image) == temper(cone)
+  }
 }
