@@ -22,8 +22,9 @@ in Chromium.
   with Shift for larger steps. With *Mirror* on, a knob takes its twin along. Green dots are resting
   marks, and red triangles are tipping points. Ctrl+Z undoes a change. A touch or a key that doesn't
   move its part changes nothing.
-- **Above the bench** is how long a small sway takes, from a push to the right of the cone's lowest
-  rest. Only gravity and drag count toward it.
+- **Above the bench** is how long a small sway takes. The cone is pushed to each side of its lowest
+  rest, a push that carries it past a tipping point is left out, and the shorter time is shown. Only
+  gravity and drag count toward it. Snappy or Lazy follows that time.
 - **Under the bench** is a graph of the center of weight's height at each tilt, on a logarithmic
   scale, and a picture of each way to rest. Press one to put the cone down that way.
 - **Dares** are six things to try. A cone counts as down when it's tilted more than 65°.

@@ -1,4 +1,5 @@
 // What a cone is like, in a word or two.
+import math { tau }
 import ./cone { Cone }
 import ./rocking { Rocking, tick }
 import ./vector { wrapped }
@@ -30,24 +31,45 @@ fn foot_width(cone: Cone, tilt: F64) -> F64 {
   cone.lift(tilt + 0.02).slope - cone.lift(tilt - 0.02).slope
 }
 
-// Times one small sway from the lowest rest, there and back. It gives up at `longest_sway`.
+// The time of a small sway from the lowest rest. Of a push to each side, it's the quicker that
+// stays in that rest. It gives up at `longest_sway`.
 pub fn sway_seconds(cone: Cone) -> F64 {
   rest = cone.lowest_rest()
-  var push = 0.2
+  push = min(0.2, min(room(cone, rest, -1.0), room(cone, rest, 1.0)) / 2.0)
+
+  // The push that starts lower can't get over either tipping point.
+  [-1.0, 1.0].filter_map(side => time_sway(cone, rest, push, side)).min()
+    else panic("one of the two pushes stays in the rest")
+}
+
+// How far a cone can tilt from a rest before it meets a tipping point. The side is 1 for the right.
+fn room(cone: Cone, rest: F64, side: F64) -> F64 {
+  var nearest = tau
   for mark in cone.marks {
-    if mark.kind == :unstable { push = min(push, wrapped(mark.tilt - rest).abs() / 2.0) }
+    if mark.kind == :unstable {
+      nearest = min(nearest, ((mark.tilt - rest) * side).floor_mod(tau))
+    }
   }
 
-  start = rest + push
-  var rocking = Rocking { tilt: start }, seconds = 0.0, is_returning = false
+  nearest
+}
+
+// Times one sway, there and back. It's none if the cone swings past the tipping point opposite.
+fn time_sway(cone: Cone, rest: F64, push: F64, side: F64) -> F64? {
+  longest_swing = push + room(cone, rest, -side)
+  var rocking = Rocking { tilt: rest + push * side }
+  var swing = 0.0, seconds = 0.0, is_returning = false
   while seconds < longest_sway {
+    before = rocking.tilt
+
     // Easing a cone to its mark would cut the laziest sways short.
     rocking.roll(cone, tick, can_settle: false)
-    if is_returning and rocking.spin <= 0.0 { break }
+    swing += wrapped(before - rocking.tilt) * side
+    if swing > longest_swing { return none }
+    if is_returning and rocking.spin * side <= 0.0 { break }
 
     // A cone that has no spin before it's halfway down hasn't turned back. It's just very slow.
-    has_fallen = wrapped(rocking.tilt - start).abs() > push / 2.0
-    if has_fallen and rocking.spin >= 0.0 { is_returning = true }
+    if swing > push / 2.0 and rocking.spin * side >= 0.0 { is_returning = true }
     seconds += tick
   }
 

@@ -38,7 +38,7 @@ fn fall_seconds(cone: Cone, rest: F64, distance: F64) -> F64 {
   for slice in 0..100 {
     lift = cone.lift(rest + distance * (F64(slice) + 0.5) / 100.0)
     spin = (2.0 * gravity * (top - lift.height) / inertia(cone, lift)).sqrt()
-    seconds += distance / 100.0 / spin
+    seconds += distance.abs() / 100.0 / spin
   }
 
   seconds
@@ -56,7 +56,8 @@ test "wherever the weight is, a sway is never quicker than the fall that it begi
     // A small sway starts 0.2 radians out, or halfway to the nearest tipping point.
     tipping_points = cone.marks.filter(it => it.kind == :unstable)
     nearest = tipping_points.map(it => wrapped(it.tilt - rest).abs()).min() else panic("no tipping")
-    fall = fall_seconds(cone, rest, min(0.2, nearest / 2.0))
+    push = min(0.2, nearest / 2.0)
+    fall = min(fall_seconds(cone, rest, -push), fall_seconds(cone, rest, push))
     expect sway_seconds(cone) >= min(fall, longest_sway)
   }
 }
@@ -89,6 +90,19 @@ test "a cone and its mirror image show the same sway" {
 test "a push that rolls a cone onto its other side isn't a small sway" {
   design = Design { reaches: [49, 49, 50, 49, 49], height: 181, grams: 240, weight_y: 4 }
   expect shown(design) == "0.4"
+}
+
+// Pushed to the left, it swings over a tipping point, and sways in 0.1 seconds.
+test "a push that passes a tipping point is left out even when it's the quicker" {
+  design = Design {
+    reaches: [62, 62, 41, 60, 44],
+    height: 136,
+    grams: 90,
+    weight_x: 17,
+    weight_y: 17,
+  }
+
+  expect shown(design) == "0.3" and shown(in_mirror(design)) == "0.3"
 }
 
 fn in_mirror(design: Design) -> Design {
