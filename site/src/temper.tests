@@ -120,3 +120,16 @@ test "any cone has the same sway time and temper as its mirror image" (recipe: R
     expect sway_seconds(image) == sway_seconds(cone) and temper(image) == temper(cone)
   }
 }
+
+// Its push ends just where two measured slopes meet, so rounding picks which one it starts on.
+test "rounding doesn't tell a cone from its mirror image" {
+  design = Design {
+    reaches: [52, 58, 53, 62, 46],
+    height: 178,
+    grams: 240,
+    weight_x: 19,
+    weight_y: 10,
+  }
+
+  expect shown(design) == shown(in_mirror(design))
+}
