@@ -1,6 +1,7 @@
 // What a cone is like, in a word or two.
 import math { tau }
 import ./cone { Cone }
+import ./design { Design }
 import ./rocking { Rocking, tick }
 import ./vector { wrapped }
 
@@ -74,4 +75,12 @@ fn time_sway(cone: Cone, rest: F64, push: F64, side: F64) -> F64? {
   }
 
   min(seconds, longest_sway)
+}
+
+pub proof fn mirror_images_are_alike(design: Design, image: Design) {
+  require every i in 0..5 { image.reaches[i] == design.reaches[4 - i] }
+  require image.weight_x == -design.weight_x and image.weight_y == design.weight_y
+  require image.height == design.height and image.grams == design.grams
+  claim identical(sway_seconds(Cone(image)), sway_seconds(Cone(design)))
+  claim temper(Cone(image)) == temper(Cone(design))
 }
