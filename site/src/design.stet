@@ -40,6 +40,11 @@ pub fn Design.spoke_end(self, spoke: Spoke) -> Vector {
   spoke_direction(spoke) * F64(@reaches[spoke])
 }
 
+pub fn Design.mirrored(self) -> Design {
+  reaches = [@reaches[4], @reaches[3], @reaches[2], @reaches[1], @reaches[0]]
+  Design { ..self, reaches, weight_x: -@weight_x }
+}
+
 pub fn Design.tip(self) -> Vector { Vector { y: -F64(@height) } }
 
 pub fn Design.brim_radius(self) -> F64 { F64(@reaches[0] + @reaches[spoke_count - 1]) / 2.0 }

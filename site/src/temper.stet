@@ -18,13 +18,31 @@ pub table Temper | title: Str | story: Str {
 pub fn is_upright(tilt: F64) -> Bool { tilt.abs().to_degrees() < 5.0 }
 pub fn is_lying(tilt: F64) -> Bool { tilt.abs().to_degrees() > 65.0 }
 
+// A cone and its mirror image are rounded differently, which a corner can turn into a different
+// time. So the same one of the two stands in for both.
+fn stand_in(cone: Cone) -> Cone {
+  image = cone.design.mirrored()
+  if image < cone.design { Cone(image) } else { cone }
+}
+
+pub fn temper(cone: Cone) -> Temper { judge(stand_in(cone)) }
+pub fn sway_seconds(cone: Cone) -> F64 { quicker_sway(stand_in(cone)) }
+
+pub proof fn mirror_images_are_alike(design: Design, image: Design) {
+  require every i in 0..5 { image.reaches[i] == design.reaches[4 - i] }
+  require image.weight_x == -design.weight_x and image.weight_y == design.weight_y
+  require image.height == design.height and image.grams == design.grams
+  claim identical(sway_seconds(Cone(image)), sway_seconds(Cone(design)))
+  claim temper(Cone(image)) == temper(Cone(design))
+}
+
 // A cone is judged by the rest in which its center of weight is lowest.
-pub fn temper(cone: Cone) -> Temper {
+fn judge(cone: Cone) -> Temper {
   rest = cone.lowest_rest()
   if is_lying(rest) { return :sleepy }
   if not is_upright(rest) { return :leaning }
   if foot_width(cone, rest) > 20.0 { return :sturdy }
-  if sway_seconds(cone) < 1.6 { :snappy } else { :lazy }
+  if quicker_sway(cone) < 1.6 { :snappy } else { :lazy }
 }
 
 // The slope is also how far the point of contact is to one side, so it jumps across a flat bottom.
@@ -34,7 +52,7 @@ fn foot_width(cone: Cone, tilt: F64) -> F64 {
 
 // The time of a small sway from the lowest rest. Of a push to each side, it's the quicker that
 // stays in that rest. It gives up at `longest_sway`.
-pub fn sway_seconds(cone: Cone) -> F64 {
+fn quicker_sway(cone: Cone) -> F64 {
   rest = cone.lowest_rest()
   push = min(0.2, min(room(cone, rest, -1.0), room(cone, rest, 1.0)) / 2.0)
 
@@ -75,12 +93,4 @@ fn time_sway(cone: Cone, rest: F64, push: F64, side: F64) -> F64? {
   }
 
   min(seconds, longest_sway)
-}
-
-pub proof fn mirror_images_are_alike(design: Design, image: Design) {
-  require every i in 0..5 { image.reaches[i] == design.reaches[4 - i] }
-  require image.weight_x == -design.weight_x and image.weight_y == design.weight_y
-  require image.height == design.height and image.grams == design.grams
-  claim identical(sway_seconds(Cone(image)), sway_seconds(Cone(design)))
-  claim temper(Cone(image)) == temper(Cone(design))
 }
