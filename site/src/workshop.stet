@@ -1,18 +1,26 @@
 // The cones as the player has made them. A change shows at once, but it's only saved, as one step
 // for Undo, when the gesture that makes it is finished.
+import json
 import storage
 import extra/undo
+import widgets/toasts
 import ./cast { Member, first_design }
 import ./cone { Cone }
 import ./dares { met_by_cone }
 import ./design { Design, Grams }
 import ./editing
 import ./editing { Part }
-import ./garage { Garage }
+import ./garage { Garage, salvage }
 import ./stars
 import ./vector { Vector }
 
-live garage = storage.slot("cones", Garage(), on.outside_change: follow_other_tab())
+const garage_key = "cones"
+
+// The slot does the saving. It would read every design or none, so they're read from its text.
+live garage = storage.slot(garage_key, Garage())
+live other_tabs = storage.watch(garage_key, on.outside_change: follow_other_tab())
+var saved_text = read_text()
+live saved = salvage(@saved_text)
 
 // The designs as they were when the last gesture finished, in the order of `Member.all`.
 var finished = saved_designs()
@@ -29,19 +37,35 @@ pub var is_mirrored = true
 pub data Drag { pointer: Int, part: Part, offset: Vector }
 pub var drag: Drag? = none
 
-fn saved_designs() -> List<Design> { Member.all.map(member => @garage.value.design(member)) }
+fn read_text() -> Text { Storage.get(:local, garage_key) else json.encode(Garage()) }
 
+fn saved_designs() -> List<Design> { Member.all.map(member => @saved.garage.design(member)) }
+
+// If the slot can't read all of its text, it copies that aside and starts from an empty garage.
 fn save(member: Member) {
-  design = @finished[Int(member)]
-  @garage.change(it => it.keep(member, design))
+  (design, readable) = (@finished[Int(member)], salvage(read_text()).garage)
+  @garage.change(it => {
+    it.fill_from(readable)
+    it.keep(member, design)
+  })
+
+  @saved_text = read_text()
 }
 
 // Undo would erase what the other tab did, so the history goes too.
 fn follow_other_tab() {
+  if read_text() == @saved_text { return }
+  @saved_text = read_text()
   @drag = none
   @history.clear()
   @finished = saved_designs()
   @cones = @finished.map(design => Cone(design))
+}
+
+task report_lost_cones {
+  restart on @saved.lost
+
+  if @saved.notice() is some(notice) { toasts.show(notice, kind: :warning, duration: 0s) }
 }
 
 pub fn choose(member: Member) {
