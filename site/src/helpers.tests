@@ -1,5 +1,7 @@
 // Ways to read the page's drawings back.
+import json
 import test_tabs { BrowserTab, css, open_tab, wait }
+import ./design { Design }
 import ./vector { Vector }
 
 // All the numbers in an attribute of the one element that a selector finds.
@@ -26,6 +28,24 @@ pub fn open_still_lot() -> BrowserTab {
   wait(10s)
   tab
 }
+
+pub fn open_with_saved(text: Str) -> BrowserTab {
+  tab = open_tab("/")
+  tab.store(:local, "cones", text)
+  tab.reload()
+  tab
+}
+
+// Opens the page with this design on the bench.
+pub fn open_with_pip(design: Design) -> BrowserTab {
+  open_with_saved(`{"designs":{"pip":` + json.encode(design) + "}}")
+}
+
+// It has a tipping point right beside each of its rests on its side.
+pub const thin = Design { reaches: [40; 5], height: 187, grams: 210, weight_y: 13 }
+
+// Its center of weight is almost at its highest when it stands upright.
+pub const top_heavy = Design { reaches: [40, 84, 40, 84, 40], height: 100, grams: 300, weight_y: -200 }
 
 pub fn point_in_lot(tab: BrowserTab, point: Vector) { tab.point_at(css(".lot"), point.x, point.y) }
 

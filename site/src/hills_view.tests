@@ -1,5 +1,5 @@
-import test_tabs { css, open_tab, wait }
-import ./helpers { numbers, open_still_lot, tilt }
+import test_tabs { BrowserTab, css, open_tab, wait }
+import ./helpers { numbers, open_still_lot, open_with_pip, thin, tilt, top_heavy }
 
 with test_tabs
 
@@ -31,4 +31,28 @@ test "the ball rolls as the chosen cone tilts" {
     wait(130ms)
     expect numbers(tab, ".ball", "transform")[0].is_near(192.0 + tilt(tab, "pip"), 0.02)
   }
+}
+
+fn has_covered_sign(tab: BrowserTab) -> Bool {
+  rests = tab.bounding_boxes(css(".hills .rest-sign"))
+  tab.bounding_boxes(css(".hills .tipping-sign")).any(sign => rests.any(it => it.overlaps(sign)))
+}
+
+fn has_covered_title(tab: BrowserTab) -> Bool {
+  title = tab.bounding_box(css(".hills text", text: "How high the center of weight is"))
+  tab.bounding_boxes(css(".hills > :not(text)")).any(it => it.overlaps(title))
+}
+
+test "a resting mark and a tipping point that are close together can both be seen" {
+  tab = open_with_pip(thin)
+  tab.resize(each(1280, 390), 900)
+  expect tab.count(css(".hills .rest-sign")) == 3 and tab.count(css(".hills .tipping-sign")) == 3
+  expect not has_covered_sign(tab)
+}
+
+test "the title can be read when upright is near the top of the graph" {
+  tab = open_with_pip(top_heavy)
+  tab.resize(each(1280, 390), 900)
+  tab.click("Upright")
+  expect not has_covered_title(tab)
 }

@@ -1,0 +1,22 @@
+import test_tabs { BrowserTab, css }
+import ./helpers { open_with_pip, thin, top_heavy }
+
+with test_tabs
+
+// A name on two lines makes its button taller than "Upright" does, so this resets Pip to compare.
+fn has_one_line_each(tab: BrowserTab) -> Bool {
+  heights = tab.bounding_boxes(css(".rests button")).map(it => it.height)
+  is_cut_off = tab.overflows_horizontally(css(".rests, .rests ul, .rests button"))
+  tab.click("Reset")
+  expect tab.texts(css(".rests li")) == ["Upright"]
+  one_line = tab.bounding_box(css(".rests button")).height
+  not is_cut_off and heights.all(it => it.is_near(one_line, 0.5))
+}
+
+test "a long name of a rest takes one line" {
+  (design, angle) = each((thin, "99.25°"), (top_heavy, "111.25°"))
+  tab = open_with_pip(design)
+  tab.resize(each(1280, 390), 900)
+  expect tab.texts(css(".rests li")) == ["{angle} left", "Upright", "{angle} right"]
+  expect has_one_line_each(tab)
+}
