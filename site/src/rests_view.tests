@@ -1,5 +1,6 @@
 import test_tabs { BrowserTab, css }
 import ./helpers { open_with_pip, thin, top_heavy }
+import ./recipes { Recipe }
 
 with test_tabs
 
@@ -7,7 +8,7 @@ with test_tabs
 fn has_one_line_each(tab: BrowserTab) -> Bool {
   heights = tab.bounding_boxes(css(".rests button")).map(it => it.height)
   is_cut_off = tab.overflows_horizontally(css(".rests, .rests ul, .rests button"))
-  tab.click("Reset")
+  if not tab.is_disabled("Reset") { tab.click("Reset") }
   expect tab.texts(css(".rests li")) == ["Upright"]
   one_line = tab.bounding_box(css(".rests button")).height
   not is_cut_off and heights.all(it => it.is_near(one_line, 0.5))
@@ -18,5 +19,12 @@ test "a long name of a rest takes one line" {
   tab = open_with_pip(design)
   tab.resize(each(1280, 390), 900)
   expect tab.texts(css(".rests li")) == ["{angle} left", "Upright", "{angle} right"]
+  expect has_one_line_each(tab)
+}
+
+test "any cone's rests take one line each, in any window" (recipe: Recipe, wider_by: u8) {
+  set_time_limit(120s)
+  tab = open_with_pip(recipe.cone().design)
+  tab.resize(320 + 5 * Int(wider_by), 900)
   expect has_one_line_each(tab)
 }
