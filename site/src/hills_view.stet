@@ -45,24 +45,31 @@ pub view Hills() {
 
   <svg
     class="hills"
-    viewBox="0 0 384 108"
+    viewBox="0 -18 384 130"
     role="img"
     aria-label="The height of the center of weight at each tilt"
   >
-    <text x="192" y="16">"How high the center of weight is"</text>
-    <path class="land" d="{@line} V 92 H {left} Z"/>
+    // The title leaves room for the ball on top of the highest hill.
+    <text x="192" y="-2">"How high the center of weight is"</text>
+    <path class="land" d="{@line} V 96 H {left} Z"/>
     <path class="skyline" d={@line}/>
     for i, mark in @cone.marks key i {
       <g
         data-hill={mark.kind.name}
         transform="translate({place(@cone, @range, mark.tilt).svg()}) scale(0.65)"
       >
-        if mark.kind == :stable { <RestSign/> } else { <TippingSign/> }
+        // A tipping point hangs under its hilltop, clear of a resting mark beside it and of the
+        // ball.
+        if mark.kind == :stable {
+          <RestSign/>
+        } else {
+          <g transform="translate(0 17)"><TippingSign/></g>
+        }
       </g>
     }
     <g class="ball" transform="translate({@ball.svg()}) translate(0 -9)"><CenterSign/></g>
-    <text x="102" y="104">"90° left"</text>
-    <text x="192" y="104">"upright"</text>
-    <text x="282" y="104">"90° right"</text>
+    <text x="102" y="108">"90° left"</text>
+    <text x="192" y="108">"upright"</text>
+    <text x="282" y="108">"90° right"</text>
   </svg>
 }
