@@ -1,7 +1,9 @@
 .rests { padding: 0.625rem 1rem 0.875rem; border-top: 1px solid var(--border) }
 h3 { margin: 0 0 0.375rem; font-size: 0.9rem }
-ul { display: grid; grid-template-columns: repeat(5, minmax(0, 1fr)); gap: 0.25rem; margin: 0; padding: 0; list-style: none }
-li { display: flex; margin: 0 }
+ul { display: flex; flex-wrap: wrap; gap: 0.25rem; margin: 0; padding: 0; list-style: none }
+
+/* Five fit in a row, unless a long name needs more than its fifth. */
+li { display: flex; min-width: calc((100% - 1rem) / 5); margin: 0 }
 
 button {
   display: grid;
@@ -15,6 +17,7 @@ button {
   font-size: 0.68rem;
   line-height: 1.2;
   text-align: center;
+  white-space: nowrap;
 }
 
 button:hover { background: var(--paper-line) }
