@@ -37,9 +37,15 @@ pub fn open_with_saved(text: Str) -> BrowserTab {
 }
 
 // Opens the page with this design on the bench.
-pub fn open_with_pip(design: Design) -> BrowserTab {
-  open_with_saved(`{"designs":{"pip":` + json.encode(design) + "}}")
+pub fn open_with_pip(design: Design) -> BrowserTab { open_with_saved(saved_as_pip(design)) }
+
+// Puts a design on an open page's bench, as another tab would.
+pub fn change_pip(tab: BrowserTab, design: Design) {
+  tab.store(:local, "cones", saved_as_pip(design))
+  wait(20ms)
 }
+
+fn saved_as_pip(design: Design) -> Text { `{"designs":{"pip":` + json.encode(design) + "}}" }
 
 // It has a tipping point right beside each of its rests on its side.
 pub const thin = Design { reaches: [40; 5], height: 187, grams: 210, weight_y: 13 }

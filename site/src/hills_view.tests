@@ -1,6 +1,6 @@
 import test_tabs { BrowserTab, css, open_tab, wait }
-import ./helpers { numbers, open_still_lot, open_with_pip, thin, tilt, top_heavy }
-import ./recipes { Recipe }
+import ./helpers { change_pip, numbers, open_still_lot, open_with_pip, thin, tilt, top_heavy }
+import ./recipes { assortment }
 
 with test_tabs
 
@@ -58,25 +58,25 @@ test "the title can be read when upright is near the top of the graph" {
   expect not has_covered_title(tab)
 }
 
-test "any cone's marks are each at their angle, clear of the other kind and of the words" (
-  recipe: Recipe,
-) {
+test "every sort of cone's marks are at their angles, clear of the other kind and of the words" {
   set_time_limit(120s)
-  cone = recipe.cone()
-  tab = open_with_pip(cone.design)
-  expect not has_covered_sign(tab)
+  tab = open_tab("/")
+  for cone in assortment() {
+    change_pip(tab, cone.design)
+    expect not has_covered_sign(tab)
 
-  line = tab.bounding_box(css(".skyline"))
-  words = tab.bounding_boxes(css(".hills text"))
-  signs = tab.bounding_boxes(css(".hills .rest-sign, .hills .tipping-sign"))
-  expect signs.size == cone.marks.size
-  for i, sign in signs {
-    degrees = (sign.x + sign.width / 2.0 - line.x) / line.width * 360.0 - 180.0
-    expect degrees.is_near(cone.marks[i].tilt.to_degrees(), 0.1)
-    expect not words.any(it => it.overlaps(sign))
+    line = tab.bounding_box(css(".skyline"))
+    words = tab.bounding_boxes(css(".hills text"))
+    signs = tab.bounding_boxes(css(".hills .rest-sign, .hills .tipping-sign"))
+    expect signs.size == cone.marks.size
+    for i, sign in signs {
+      degrees = (sign.x + sign.width / 2.0 - line.x) / line.width * 360.0 - 180.0
+      expect degrees.is_near(cone.marks[i].tilt.to_degrees(), 0.1)
+      expect not words.any(it => it.overlaps(sign))
+    }
+
+    // The ball rides a little above the line, and can be on top of the highest hill.
+    ball = tab.bounding_box(css(".ball"))
+    expect words[0].y + words[0].height < line.y - 1.25 * ball.height
   }
-
-  // The ball rides a little above the line, and can be on top of the highest hill.
-  ball = tab.bounding_box(css(".ball"))
-  expect words[0].y + words[0].height < line.y - 1.25 * ball.height
 }

@@ -2,6 +2,7 @@
 // spokes, and hardly ever comes near a tie.
 import ./cone { Cone }
 import ./design { Design, least_grams, most_grams }
+import ./editing { surprise }
 
 pub type Base = uneven | mirrored | round
 
@@ -28,6 +29,21 @@ pub fn Recipe.cone(self) -> Cone {
     Design { ..near, grams: most_grams },
   ]) else slid
   Cone(if @weighting == :before_brink { before } else { past })
+}
+
+// Two cones of every sort, for a test in Chromium, which is too slow to run for each generated one.
+pub fn assortment() -> List<Cone> {
+  var cones = List<Cone>()
+  for base in Base.all {
+    for weighting in Weighting.all {
+      for is_centered in [false, true, false, true] {
+        design = surprise(cones.size, false)
+        cones.push(Recipe { design, base, is_centered, weighting }.cone())
+      }
+    }
+  }
+
+  cones
 }
 
 fn mark_count(design: Design) -> Int { Cone(design).marks.size }

@@ -1,6 +1,6 @@
-import test_tabs { BrowserTab, css }
-import ./helpers { open_with_pip, thin, top_heavy }
-import ./recipes { Recipe }
+import test_tabs { BrowserTab, css, open_tab }
+import ./helpers { change_pip, open_with_pip, thin, top_heavy }
+import ./recipes { assortment }
 
 with test_tabs
 
@@ -8,7 +8,7 @@ with test_tabs
 fn has_one_line_each(tab: BrowserTab) -> Bool {
   heights = tab.bounding_boxes(css(".rests button")).map(it => it.height)
   is_cut_off = tab.overflows_horizontally(css(".rests, .rests ul, .rests button"))
-  if not tab.is_disabled("Reset") { tab.click("Reset") }
+  tab.click("Reset")
   expect tab.texts(css(".rests li")) == ["Upright"]
   one_line = tab.bounding_box(css(".rests button")).height
   not is_cut_off and heights.all(it => it.is_near(one_line, 0.5))
@@ -22,9 +22,12 @@ test "a long name of a rest takes one line" {
   expect has_one_line_each(tab)
 }
 
-test "any cone's rests take one line each, in any window" (recipe: Recipe, wider_by: u8) {
+test "every sort of cone's rests take one line each, in narrow and wide windows" {
   set_time_limit(120s)
-  tab = open_with_pip(recipe.cone().design)
-  tab.resize(320 + 5 * Int(wider_by), 900)
-  expect has_one_line_each(tab)
+  tab = open_tab("/")
+  for i, cone in assortment() {
+    tab.resize([320, 390, 640, 930, 1280][i % 5], 900)
+    change_pip(tab, cone.design)
+    expect tab.count(css(".rests li")) == cone.rests().size and has_one_line_each(tab)
+  }
 }
