@@ -26,15 +26,20 @@ in Chromium.
   rest, a push that carries it past a tipping point is left out, and the shorter time is shown. Only
   gravity and drag count toward it. Snappy or Lazy follows that time.
 - **Under the bench** is a graph of the center of weight's height at each tilt, on a logarithmic
-  scale, and a picture of each way to rest. Press one to put the cone down that way.
+  scale, and a picture of each way to rest. Press one to put the cone down that way. In the graph,
+  resting marks sit on the line and tipping points hang under it. Two of one kind may overlap.
+- **When two cones collide,** each rocks away from the other. A still cone takes 70% of the knock
+  and the one that hits it 30%, and two that meet head on take half each. The burst and the note are
+  the slower one's. Things in the very same place are pushed apart.
 - **Dares** are six things to try. A cone counts as down when it's tilted more than 65°.
 
 The browser keeps the designs, the stars and the sound setting. It doesn't keep where things are in
 the lot. Hits are silent until the page has had a click, a finished tap or a key press.
 
 A saved cone that can't be read goes back to its first design, and a notice names it. If nothing of
-the saved designs can be read, all go back, and one notice says so. The stars and the sound setting
-stay, and the next change copies the old text to the key `cones.unread`.
+the saved designs can be read, as when the text isn't JSON, all go back, and one notice says so. The
+stars and the sound setting stay. The notice comes at each visit until the next change, which copies
+the old text to the key `cones.unread`.
 
 ## The rules
 
@@ -43,6 +48,10 @@ stay, and the next change copies the old text to the key `cones.unread`.
    in number.
 3. Every angle at which the outline can rest is marked, however shallow its dip is. Only a rest
    that's under half a degree from its tipping point may go unmarked.
+4. A collision between two cones depends on their designs and motion, and never on which cones they
+   are.
+5. A cone and its mirror image show the same sway time and the same temper.
+6. A saved cone that can be read is never lost because another can't be.
 
 The page measures how high the center of weight is at every quarter of a degree of a full turn, to
 1e-12 mm. The marks, the graph and the rocking all come from that one list of heights.
@@ -69,6 +78,9 @@ Two rules of the motion are proved too, in `rocking.stet` and `lot.stet`:
 - A rolling cone only comes to rest at the angle of one of its resting marks.
 - If the car and the cones' spots are all in the lot before a frame, none is past an edge after it.
 
+So is rule 5, in `temper.stet`: two designs that are mirror images get exactly the same sway time
+and temper. That doesn't show that the time or the temper is right.
+
 **The proofs stop** at the heights and the angles. They show that the heights were measured from the
 outline and center of weight that the cone carries, but not that those fit its design, or that the
 measuring is right. They don't reach the views, or show that a cone ever stops, that it leaves a
@@ -88,13 +100,19 @@ rest that reshaping has taken away, or that a position stays a number.
 - The weight stays inside the shell.
 - A cone that's left alone gains no energy and does stop, even from a level ledge, and one that's
   reshaped finds a new mark.
+- Rule 4, by renaming the cones of generated pile-ups. Both cones of a collision rock, and an even
+  cone that stands straight tips at least as far as a twin that hits it.
+- Rule 6, on generated mixes of good and damaged designs, and in the page.
+- The graph's marks don't cover the other kind or its words, and each rest's name takes one line.
 - The sway times, the graph, the dares, the gestures, Undo and saving.
 - Knocks aren't saved up before the first tap, and play after it. `test/sound.py` checks that in
   Chromium, under `stet test --scripts`. No test listens to how they sound.
 
 A cone is a flat shape that only rocks sideways, gravity is about half its real strength, and the
 collisions are tuned for fun and not for accuracy. A cone on an almost level slope is eased
-downhill, so that it doesn't take minutes to settle.
+downhill, so that it doesn't take minutes to settle. A still cone always takes more of a knock than
+a twin that hits it, but they rock opposite ways. So where a rest is much steeper on one side, as
+when a cone lies on its tip, the one that's hit can still tip less.
 
 ## The code
 
