@@ -43,13 +43,15 @@ fn saved_designs() -> List<Design> { Member.all.map(member => @saved.garage.desi
 
 // If the slot can't read all of its text, it copies that aside and starts from an empty garage.
 fn save(member: Member) {
-  (design, readable) = (@finished[Int(member)], salvage(read_text()).garage)
+  text = read_text()
+  (design, readable) = (@finished[Int(member)], salvage(text).garage)
   @garage.change(it => {
     it.fill_from(readable)
     it.keep(member, design)
   })
 
-  @saved_text = read_text()
+  // If another tab has only just saved, this one still has to follow it.
+  if text == @saved_text { @saved_text = read_text() }
 }
 
 // Undo would erase what the other tab did, so the history goes too.
