@@ -112,7 +112,7 @@ A cone is a flat shape that only rocks sideways, gravity is about half its real 
 collisions are tuned for fun and not for accuracy. A cone on an almost level slope is eased
 downhill, so that it doesn't take minutes to settle. A still cone always takes more of a knock than
 a twin that hits it, but they rock opposite ways. So where a rest is much steeper on one side, as
-when a cone lies on its tip, the one that's hit can still tip less.
+when a cone lies on its side, the one that's hit can still tip less.
 
 ## The code
 

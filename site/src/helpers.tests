@@ -51,7 +51,12 @@ fn saved_as_pip(design: Design) -> Text { `{"designs":{"pip":` + json.encode(des
 pub const thin = Design { reaches: [40; 5], height: 187, grams: 210, weight_y: 13 }
 
 // Its center of weight is almost at its highest when it stands upright.
-pub const top_heavy = Design { reaches: [40, 84, 40, 84, 40], height: 100, grams: 300, weight_y: -200 }
+pub const top_heavy = Design {
+  reaches: [40, 84, 40, 84, 40],
+  height: 100,
+  grams: 300,
+  weight_y: -200,
+}
 
 pub fn point_in_lot(tab: BrowserTab, point: Vector) { tab.point_at(css(".lot"), point.x, point.y) }
 
