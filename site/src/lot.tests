@@ -178,6 +178,20 @@ test "a pile-up goes the same way whatever the cones are called" (
   }
 }
 
+// Two of the Dots end up in one place and moving alike, when only one has a burst showing.
+test "names don't decide which of two twins in one place gets a second burst" {
+  entrants = [
+    Entrant { like: :dot, place: (0, 0), heading: (1, 0), lean: 0 },
+    Entrant { like: :dot, place: (1, 0), heading: (1, 0), lean: 0 },
+    Entrant { like: :brick, place: (1, 0), heading: (0, 0), lean: 0 },
+    Entrant { like: :flop, place: (0, 1), heading: (0, 0), lean: 0 },
+    Entrant { like: :dot, place: (1, 0), heading: (1, 0), lean: 0 },
+    Entrant { like: :tilly, place: (1, 0), heading: (0, 1), lean: 0 },
+  ]
+
+  expect pile_up(entrants.reversed()) == pile_up(entrants)
+}
+
 test "any cone that stands straight tips at least as far as a twin that hits it" (
   recipe: Recipe,
   hitter: Member,
