@@ -179,12 +179,13 @@ fn Lot.collide(edit self, cones: [Cone]) {
 }
 
 // The order of the bumps decides how a pile-up goes, and which way two cones go when they're
-// exactly in line. So it comes from their motion and designs, and never from their names. The later
-// of two gets the bonk, so the fastest go first.
+// exactly in line. So it comes from all that can tell them apart, except their names. The later of
+// two gets the bonk, so the fastest go first.
 fn Lot.bumping_order(self, cones: [Cone]) -> List<Int> {
-  List
-    .filled_by(cones.size, i => i)
-    .sorted_by(i => (-@poses[i].velocity.length(), @poses[i], cones[i].design))
+  List.filled_by(cones.size, i => i).sorted_by(i => {
+    bonk_age = @bonks.first_where(it => Int(it.member) == i)?.age else bonk_seconds
+    (-@poses[i].velocity.length(), @poses[i], cones[i].design, bonk_age)
+  })
 }
 
 // A cone that's being pushed along is hit at every tick, so it only has one bonk at a time.
