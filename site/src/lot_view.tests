@@ -17,6 +17,21 @@ test "a tap makes a cone nod away from the finger, and come back up" {
   }
 }
 
+test "a tap on Brick's tip gets it up from either side" {
+  set_time_limit(120s)
+  tab = open_still_lot()
+  tab.click("Brick")
+  tab.click(each("112.75° left", "112.75° right"))
+  wait(1s)
+  expect tilt(tab, "brick").abs() == 112.75
+  tip = Vector { y: -130.0 }.turned(tilt(tab, "brick").to_radians())
+  point_in_lot(tab, hub(tab, "brick") + tip)
+  tab.pointer_down()
+  tab.pointer_up()
+  wait(5s)
+  expect tilt(tab, "brick") == 0.0
+}
+
 test "a cone stays down for only as long as it's held" {
   set_time_limit(120s)
   tab = open_still_lot()
