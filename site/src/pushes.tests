@@ -3,9 +3,12 @@ import ./car { Car }
 import ./cast { Member, first_design }
 import ./cone { Cone }
 import ./design { Design }
+import ./editing { surprise }
+import ./hand { Hand }
 import ./lot { Lot }
 import ./pose { Pose }
-import ./rocking { Rocking, tick }
+import ./recipes { Recipe }
+import ./rocking { Rocking, gravity, inertia, tick }
 import ./vector { Vector, wrapped }
 
 const middle = Vector { x: 750.0, y: 540.0 }
@@ -18,9 +21,12 @@ data Outcome { swing: F64, end: F64 }
 
 fn degrees(tilt: F64) -> F64 { tilt.to_degrees().round_to(3) }
 
-fn resting(design: Design, rest: F64) -> Scene {
-  cone = Cone(design)
-  mark = cone.rests().first_where(it => degrees(it.tilt) == rest) else panic("no rest at {rest}°")
+// Upside down is 180° to both sides.
+fn is_same_angle(one: F64, other: F64) -> Bool { (one - other).floor_mod(360.0) == 0.0 }
+
+fn resting(cone: Cone, rest: F64) -> Scene {
+  mark = cone.rests().first_where(it => is_same_angle(degrees(it.tilt), rest))
+    else panic("no rest at {rest}°")
   pose = Pose { spot: middle, rocking: Rocking { tilt: mark.tilt, is_at_rest: true } }
   Scene { cones: [cone], lot: Lot { poses: [pose] } }
 }
@@ -44,13 +50,13 @@ fn Scene.play_out(edit self) -> Outcome {
 }
 
 fn poked(design: Design, rest: F64, side: F64) -> Outcome {
-  var scene = resting(design, rest)
+  var scene = resting(Cone(design), rest)
   scene.lot.poke(scene.cones, :pip, to_right: side > 0.0)
   scene.play_out()
 }
 
 fn brick_hit_by_car(speed: F64, side: F64) -> Outcome {
-  var scene = resting(first_design(:brick), 0.0)
+  var scene = resting(Cone(first_design(:brick)), 0.0)
   scene.send_car(Vector { x: -180.0 * side }, Vector { x: speed * side })
   scene.play_out()
 }
@@ -97,4 +103,92 @@ test "an uneven cone and its mirror image both get the whole of a poke" {
 test "a poke to either side swings Pip 33°, Dozy 75° and Tilly 33°" {
   (member, rest, swing) = each((Member.pip, 0.0, 33.0), (:dozy, 0.0, 75.0), (:tilly, 18.25, 33.0))
   expect poked(first_design(member), rest, each(1.0, -1.0)).swing.is_near(swing, 1.0)
+}
+
+type Pusher = tap | poke | car | twin
+
+// The car or the twin starts this many millimeters short of touching, at `speed`.
+data Push { by: Pusher, speed: F64, gap: F64 = 0.0 }
+
+fn Scene.push(edit self, push: Push, side: F64) {
+  (cone, pose) = (@cones[0], @lot.poses[0])
+  (way, brim) = (Vector { x: side }, cone.design.brim_radius())
+  match push.by {
+    :tap => {
+      grip = way * -10.0
+      at = pose.hub(cone) + grip
+      @lot.hands[1] = Hand { holds: :cone(:pip), grip, start: at, at }
+      @lot.lift_hand(@cones, 1)
+    }
+    :poke => @lot.poke(@cones, :pip, to_right: side > 0.0)
+    :car => @send_car(way * -(110.0 + brim + push.gap), way * push.speed)
+    :twin => {
+      spot = pose.spot - way * (2.0 * brim + push.gap)
+      @lot.poses.push(Pose { ..pose, spot, velocity: way * push.speed })
+      @cones.push(cone)
+    }
+  }
+}
+
+type Speed = Int where 300 <= it <= 1650
+
+test "a cone and its mirror image, pushed in mirrored ways, rock alike and end on mirrored rests" (
+  recipe: Recipe,
+  seed: u32,
+  by: Pusher,
+  speed: Speed,
+) {
+  push = Push { by, speed: F64(speed), gap: 5.0 }
+  for cone in [recipe.cone(), Cone(surprise(Int(seed), true))] {
+    image = Cone(cone.design.mirrored())
+    for rest in cone.rests().map(it => degrees(it.tilt)) {
+      for side in [1.0, -1.0] {
+        var scene = resting(cone, rest), mirrored = resting(image, -rest)
+        scene.push(push, side)
+        mirrored.push(push, -side)
+        (one, other) = (scene.play_out(), mirrored.play_out())
+        expect one.swing.is_near(other.swing, 0.5) and is_same_angle(one.end, -other.end)
+      }
+    }
+  }
+}
+
+// The spin that each would give an ordinary cone, whose inertia is 2200, at 400 mm a second.
+table usual_spin(by: Pusher) -> F64 {
+  :tap or :poke => 5.0
+  :car          => 3.0
+  :twin         => 2.1
+}
+
+test "on any rest and from either side, a cone sets off with all of a push's energy" (
+  recipe: Recipe,
+) {
+  cone = recipe.cone()
+  for rest in cone.rests() {
+    for by in Pusher.all {
+      for side in [1.0, -1.0] {
+        var scene = resting(cone, degrees(rest.tilt))
+        scene.push(Push { by, speed: 400.0, gap: -0.001 }, side)
+        scene.lot.advance(scene.cones, 1e-5)
+        rocking = scene.lot.poses[0].rocking
+        spin = rocking.spin * (inertia(cone, cone.lift(rocking.tilt)) / 2200.0).sqrt()
+        expect spin.is_near(usual_spin(by) * side, 0.01)
+      }
+    }
+  }
+}
+
+test "a cone that's hit from both sides at once rocks as its mirror image does" (recipe: Recipe) {
+  cone = recipe.cone()
+  image = Cone(cone.design.mirrored())
+  for rest in cone.rests().map(it => degrees(it.tilt)) {
+    var scene = resting(cone, rest), mirrored = resting(image, -rest)
+    for (speed, side) in [(900.0, 1.0), (100.0, -1.0)] {
+      scene.push(Push { by: :twin, speed, gap: -1.0 }, side)
+      mirrored.push(Push { by: :twin, speed, gap: -1.0 }, -side)
+    }
+
+    (one, other) = (scene.play_out(), mirrored.play_out())
+    expect one.swing.is_near(other.swing, 0.5) and is_same_angle(one.end, -other.end)
+  }
 }
