@@ -47,13 +47,6 @@ fn spin_share(own_speed: F64, other_speed: F64) -> F64 {
   (0.3 * own + 0.7 * other) / (own + other)
 }
 
-// A cone that rests on a flat side is first tipped by a hair, onto the edge that it will rock on.
-// From the other edge, it would slap the ground at once and lose most of the knock.
-fn rock(cone: Cone, edit pose: Pose, spin: F64) {
-  pose.rocking.tilt += 1e-9.copysign(spin)
-  pose.knock(cone, spin)
-}
-
 // Returns how fast they met, which is 0 if they didn't.
 pub fn cones_meet(one: Cone, edit first: Pose, other: Cone, edit second: Pose) -> F64 {
   gap = second.spot - first.spot
@@ -69,7 +62,7 @@ pub fn cones_meet(one: Cone, edit first: Pose, other: Cone, edit second: Pose) -
   first.velocity -= push * (speed * 0.7)
   second.velocity += push * (speed * 0.7)
   spin = speed * spin_per_speed * tipping_share(push)
-  rock(one, edit first, -spin * spin_share(first_speed, second_speed))
-  rock(other, edit second, spin * spin_share(second_speed, first_speed))
+  first.knock(one, -spin * spin_share(first_speed, second_speed))
+  second.knock(other, spin * spin_share(second_speed, first_speed))
   speed
 }

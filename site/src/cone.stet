@@ -165,8 +165,10 @@ pub fn Cone.lowest_rest(self) -> F64 {
 pub data Lift { height: F64, slope: F64 }
 
 // This reads the same heights that the marks came from, so a cone can only stop where they say.
-pub fn Cone.lift(self, tilt: F64) -> Lift {
-  (step, share) = step_at(tilt)
+// A resting cone is right where two slopes meet, and on a flat side they're far apart. There it
+// gets the slope that `spin` turns it toward, which is the edge that it will rock on.
+pub fn Cone.lift(self, tilt: F64, spin: F64 = 0.0) -> Lift {
+  (step, share) = step_at(tilt, spin)
   here = F64(@landscape.height(step)) / units_per_mm
   rise = F64(@landscape.height(step + 1)) / units_per_mm - here
   Lift { height: here + rise * share, slope: rise / step_radians }
@@ -174,13 +176,15 @@ pub fn Cone.lift(self, tilt: F64) -> Lift {
 
 // 1 if the way down is to the right, and -1 if it's to the left. A level ledge has a way down too.
 pub fn Cone.downhill(self, tilt: F64) -> F64 {
-  if @landscape.falls_to_right(step_at(tilt).0) { 1.0 } else { -1.0 }
+  if @landscape.falls_to_right(step_at(tilt, 0.0).0) { 1.0 } else { -1.0 }
 }
 
 // The step on the left of a tilt, and what share of the way to the next step the tilt is.
-fn step_at(tilt: F64) -> (Int, F64) {
+// Looking a hair ahead keeps rounding from choosing the side of a tilt that's right on a step.
+fn step_at(tilt: F64, spin: F64) -> (Int, F64) {
   steps = wrapped(tilt) / step_radians
-  step = steps.floor().to_int() else panic("a tilt is always a finite number")
+  step =
+    (steps + 1e-9 * spin.sign()).floor().to_int() else panic("a tilt is always a finite number")
   (step, steps - F64(step))
 }
 

@@ -35,7 +35,7 @@ pub fn Pose.to_cone(self, cone: Cone, point: Vector) -> Vector {
 
 // Gives the cone the energy that would spin an ordinary one at `spin`.
 pub fn Pose.knock(edit self, cone: Cone, spin: F64) {
-  share = (usual_inertia / inertia(cone, cone.lift(@rocking.tilt))).sqrt()
+  share = (usual_inertia / inertia(cone, cone.lift(@rocking.tilt, spin: spin))).sqrt()
   @rocking.set_spin(@rocking.spin + spin * share)
 }
 

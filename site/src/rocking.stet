@@ -30,7 +30,7 @@ pub fn inertia(cone: Cone, lift: Lift) -> F64 {
 }
 
 fn Rocking.energy(self, cone: Cone) -> F64 {
-  lift = cone.lift(@tilt)
+  lift = cone.lift(@tilt, spin: @spin)
   gravity * lift.height + inertia(cone, lift) * @spin * @spin / 2.0
 }
 
@@ -45,7 +45,7 @@ pub fn Rocking.roll(edit self, cone: Cone, seconds: F64, can_settle: Bool = true
   claim if old @is_at_rest { identical(self, old self) }
 
   if @is_at_rest { return }
-  before = cone.lift(@tilt)
+  before = cone.lift(@tilt, spin: @spin)
   pull = -gravity * before.slope / inertia(cone, before)
   spin = (@spin + pull * seconds) * (1.0 - drag * seconds)
   is_creeping = can_settle and pull.abs() < creep * drag and spin.abs() < creep
@@ -57,7 +57,7 @@ pub fn Rocking.roll(edit self, cone: Cone, seconds: F64, can_settle: Bool = true
 
   easing = if is_creeping { creep * cone.downhill(@tilt) } else { 0.0 }
   tilt = wrapped(@tilt + (spin + easing) * seconds)
-  after = cone.lift(tilt)
+  after = cone.lift(tilt, spin: spin)
   spare_energy = @energy(cone) - gravity * after.height
   if spare_energy < 0.0 {
     @spin = 0.0
