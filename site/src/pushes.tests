@@ -80,6 +80,17 @@ test "a slow car rocks Brick equally from each side, and a fast one lays it down
   expect brick_hit_by_car(900.0, side).end == 112.75 * side
 }
 
+test "at the curb too, a car that hits Brick squarely rocks it equally from each side" {
+  swings = [1.0, -1.0].map(side => {
+    var scene = resting(Cone(first_design(:brick)), 0.0)
+    scene.lot.poses[0].spot.y = 90.0
+    scene.send_car(Vector { x: -180.0 * side }, Vector { x: 700.0 * side })
+    scene.play_out().swing
+  })
+
+  expect swings[0].is_near(swings[1], 0.5)
+}
+
 test "a poke to the right rolls a cone off its side, as one to the left does" {
   design = Design { reaches: [72, 68, 76, 68, 72], height: 127, grams: 220, weight_y: 14 }
   expect poked(design, 117.25, -1.0).end == -46.25
