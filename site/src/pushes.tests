@@ -1,9 +1,11 @@
 // What a push does to a resting cone, from either side. A side is 1 for a push to the right.
+import math { pi }
 import ./car { Car }
 import ./cast { Member, first_design }
 import ./cone { Cone }
 import ./design { Design }
 import ./editing { surprise }
+import ./ground
 import ./hand { Hand }
 import ./lot { Lot }
 import ./pose { Pose }
@@ -24,11 +26,14 @@ fn degrees(tilt: F64) -> F64 { tilt.to_degrees().round_to(3) }
 // Upside down is 180° to both sides.
 fn is_same_angle(one: F64, other: F64) -> Bool { (one - other).floor_mod(360.0) == 0.0 }
 
-fn resting(cone: Cone, rest: F64) -> Scene {
+fn at_rest(cone: Cone, rest: F64) -> Rocking {
   mark = cone.rests().first_where(it => is_same_angle(degrees(it.tilt), rest))
     else panic("no rest at {rest}°")
-  pose = Pose { spot: middle, rocking: Rocking { tilt: mark.tilt, is_at_rest: true } }
-  Scene { cones: [cone], lot: Lot { poses: [pose] } }
+  Rocking { tilt: mark.tilt, is_at_rest: true }
+}
+
+fn resting(cone: Cone, rest: F64) -> Scene {
+  Scene { cones: [cone], lot: Lot { poses: [Pose { spot: middle, rocking: at_rest(cone, rest) }] } }
 }
 
 // The car starts at `from`, which is measured from the cone, and faces the way that it's going.
@@ -118,47 +123,76 @@ test "a poke to either side swings Pip 33°, Dozy 75° and Tilly 33°" {
 
 type Pusher = tap | poke | car | twin
 
-// The car or the twin starts this many millimeters short of touching, at `speed`.
-data Push { by: Pusher, speed: F64, gap: F64 = 0.0 }
+// The car or the twin starts `gap` millimeters short of a square hit, and `miss` off that line. Its
+// slant is in radians, and is positive toward the player.
+data Push { by: Pusher, speed: F64, gap: F64, miss: F64 = 0.0, slant: F64 = 0.0 }
 
 fn Scene.push(edit self, push: Push, side: F64) {
   (cone, pose) = (@cones[0], @lot.poses[0])
-  (way, brim) = (Vector { x: side }, cone.design.brim_radius())
+  brim = cone.design.brim_radius()
+  way = Vector { x: push.slant.cos() * side, y: push.slant.sin() }
+  miss = Vector { x: -way.y * side, y: way.x * side } * push.miss
   match push.by {
     :tap => {
-      grip = way * -10.0
+      grip = Vector { x: -10.0 * side }
       at = pose.hub(cone) + grip
       @lot.hands[1] = Hand { holds: :cone(:pip), grip, start: at, at }
       @lot.lift_hand(@cones, 1)
     }
     :poke => @lot.poke(@cones, :pip, to_right: side > 0.0)
-    :car => @send_car(way * -(110.0 + brim + push.gap), way * push.speed)
+    :car => @send_car(miss - way * (110.0 + brim + push.gap), way * push.speed)
     :twin => {
-      spot = pose.spot - way * (2.0 * brim + push.gap)
+      spot = pose.spot + miss - way * (2.0 * brim + push.gap)
       @lot.poses.push(Pose { ..pose, spot, velocity: way * push.speed })
       @cones.push(cone)
     }
   }
 }
 
+fn in_mirror(spot: Vector) -> Vector { Vector { ..spot, x: ground.width - spot.x } }
+
+// The mirror image of a scene in which nothing is moving yet.
+fn Scene.mirrored(self) -> Scene {
+  cones = @cones.map(it => Cone(it.design.mirrored()))
+  poses = List.filled_by(cones.size, i => {
+    pose = @lot.poses[i]
+    Pose { spot: in_mirror(pose.spot), rocking: at_rest(cones[i], -degrees(pose.rocking.tilt)) }
+  })
+
+  car = Car { spot: in_mirror(@lot.car.spot), heading: pi - @lot.car.heading }
+  Scene { cones, lot: Lot { poses, car } }
+}
+
+fn expect_mirrored(one: Outcome, other: Outcome) {
+  expect one.swing.is_near(other.swing, 0.5)
+  expect is_same_angle(one.end, -other.end)
+}
+
 type Speed = Int where 300 <= it <= 1650
+type Notch = Int where -1 <= it <= 1
 
 test "a cone and its mirror image, pushed in mirrored ways, rock alike and end on mirrored rests" (
   recipe: Recipe,
   seed: u32,
   by: Pusher,
   speed: Speed,
+  miss: Notch,
+  slant: Notch,
+  place: (Notch, Notch),
 ) {
-  push = Push { by, speed: F64(speed), gap: 5.0 }
+  push = Push { by, speed: F64(speed), gap: 5.0, miss: 40.0 * F64(miss), slant: 0.7 * F64(slant) }
+
+  // The cone is near a side of the lot or in the middle, and on a curb or clear of both.
+  offset = Vector { x: 380.0 * F64(place.0), y: 450.0 * F64(place.1) }
   for cone in [recipe.cone(), Cone(surprise(Int(seed), true))] {
-    image = Cone(cone.design.mirrored())
     for rest in cone.rests().map(it => degrees(it.tilt)) {
       for side in [1.0, -1.0] {
-        var scene = resting(cone, rest), mirrored = resting(image, -rest)
+        var scene = resting(cone, rest)
+        scene.lot.poses[0].spot += offset
+        var mirrored = scene.mirrored()
         scene.push(push, side)
         mirrored.push(push, -side)
-        (one, other) = (scene.play_out(), mirrored.play_out())
-        expect one.swing.is_near(other.swing, 0.5) and is_same_angle(one.end, -other.end)
+        expect_mirrored(scene.play_out(), mirrored.play_out())
       }
     }
   }
@@ -191,15 +225,14 @@ test "on any rest and from either side, a cone sets off with all of a push's ene
 
 test "a cone that's hit from both sides at once rocks as its mirror image does" (recipe: Recipe) {
   cone = recipe.cone()
-  image = Cone(cone.design.mirrored())
   for rest in cone.rests().map(it => degrees(it.tilt)) {
-    var scene = resting(cone, rest), mirrored = resting(image, -rest)
+    var scene = resting(cone, rest)
+    var mirrored = scene.mirrored()
     for (speed, side) in [(900.0, 1.0), (100.0, -1.0)] {
       scene.push(Push { by: :twin, speed, gap: -1.0 }, side)
       mirrored.push(Push { by: :twin, speed, gap: -1.0 }, -side)
     }
 
-    (one, other) = (scene.play_out(), mirrored.play_out())
-    expect one.swing.is_near(other.swing, 0.5) and is_same_angle(one.end, -other.end)
+    expect_mirrored(scene.play_out(), mirrored.play_out())
   }
 }
