@@ -96,6 +96,17 @@ test "at the curb too, a car that hits Brick squarely rocks it equally from each
   expect swings[0].is_near(swings[1], 0.5)
 }
 
+test "a car that turns right round on its way rocks Pip equally from each side" {
+  swings = [1.0, -1.0].map(side => {
+    var scene = resting(Cone(first_design(:pip)), 0.0)
+    scene.send_car(Vector { x: -180.0 * side, y: 40.0 }, Vector { x: 700.0 * side })
+    scene.lot.car.heading = if side > 0.0 { pi } else { 0.0 }
+    scene.play_out().swing
+  })
+
+  expect swings[0].is_near(swings[1], 0.5)
+}
+
 test "a poke to the right rolls a cone off its side, as one to the left does" {
   design = Design { reaches: [72, 68, 76, 68, 72], height: 127, grams: 220, weight_y: 14 }
   expect poked(design, 117.25, -1.0).end == -46.25
