@@ -189,6 +189,7 @@ test "a cone and its mirror image, pushed in mirrored ways, rock alike and end o
   speed: Speed,
   miss: Notch,
   slant: Notch,
+  car_turns_round: Bool,
   place: (Notch, Notch),
 ) {
   push = Push { by, speed: F64(speed), gap: 5.0, miss: 40.0 * F64(miss), slant: 0.7 * F64(slant) }
@@ -203,6 +204,11 @@ test "a cone and its mirror image, pushed in mirrored ways, rock alike and end o
         var mirrored = scene.mirrored()
         scene.push(push, side)
         mirrored.push(push, -side)
+        if car_turns_round {
+          scene.lot.car.heading += pi
+          mirrored.lot.car.heading -= pi
+        }
+
         expect_mirrored(scene.play_out(), mirrored.play_out())
       }
     }
