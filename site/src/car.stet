@@ -1,4 +1,5 @@
 // The toy car, which goes wherever it's pushed and swings round to face that way.
+import math { pi }
 import ./ground
 import ./vector { Vector, wrapped }
 
@@ -44,9 +45,13 @@ pub fn Car.advance(edit self, seconds: F64) {
   @spot += @velocity * seconds
   ground.bounce(edit @spot, edit @velocity)
 
+  // To turn right round, it swings its nose away from the player, whichever side it was facing.
+  var turn = wrapped(@velocity.angle() - @heading)
+  if turn.abs() > pi - 1e-9 { turn = if @velocity.x > 0.0 { pi } else { -pi } }
+
   // A car that's barely moving doesn't swing round for every little jiggle.
   grip = min(@velocity.length() / 500.0, 1.0)
-  @heading += wrapped(@velocity.angle() - @heading) * turning_rate * grip * seconds
+  @heading += turn * turning_rate * grip * seconds
 }
 
 pub fn Car.is_still(self) -> Bool { @velocity == Vector {} }
