@@ -201,6 +201,9 @@ test "a cone and its mirror image, pushed in mirrored ways, rock alike and end o
       for side in [1.0, -1.0] {
         var scene = resting(cone, rest)
         scene.lot.poses[0].spot += offset
+
+        // A straight side of the parked car could be met from exactly in front, which picks a side.
+        scene.lot.car.heading = 0.5
         var mirrored = scene.mirrored()
         scene.push(push, side)
         mirrored.push(push, -side)
@@ -252,4 +255,33 @@ test "a cone that's hit from both sides at once rocks as its mirror image does" 
 
     expect_mirrored(scene.play_out(), mirrored.play_out())
   }
+}
+
+test "a tap on a cone's exact middle tips it to the right" {
+  var scene = resting(Cone(first_design(:brick)), 0.0)
+  scene.push(Push { by: :tap, speed: 0.0, gap: 0.0 }, 0.0)
+  expect scene.lot.poses[0].rocking.spin > 0.0
+}
+
+test "from exactly in front or behind, the car's nose or its side tips a cone to the right" (
+  place: u8,
+) {
+  (way, is_broadside) = (Vector { y: each(1.0, -1.0) }, each(false, true))
+  var scene = resting(Cone(first_design(:brick)), 0.0)
+  scene.lot.poses[0].spot.x = 200.0 + 4.3 * F64(place)
+  scene.send_car(way * -170.0, way * 450.0)
+  if is_broadside {
+    scene.send_car(Vector { x: 0.37 * F64(place) - 47.0 } - way * 120.0, way * 450.0)
+    scene.lot.car.heading = 0.0
+  }
+
+  scene.lot.advance(scene.cones, tick)
+  expect scene.lot.poses[0].rocking.spin > 0.0
+}
+
+test "a cone that's hit by another from exactly in front or behind tips to the left" {
+  var scene = resting(Cone(first_design(:brick)), 0.0)
+  scene.push(Push { by: :twin, speed: 450.0, gap: -1.0, slant: each(pi, -pi) / 2.0 }, 1.0)
+  scene.lot.advance(scene.cones, tick)
+  expect scene.lot.poses[0].rocking.spin < 0.0 and scene.lot.poses[1].rocking.spin > 0.0
 }
