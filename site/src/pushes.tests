@@ -41,6 +41,12 @@ fn Scene.send_car(edit self, from: Vector, velocity: Vector) {
   @lot.car = Car { spot: @lot.poses[0].spot + from, velocity, heading: velocity.angle() }
 }
 
+// The neighbor is the first cone's twin, and rests as it does.
+fn Scene.add_neighbor(edit self, offset: Vector) {
+  @lot.poses.push(Pose { ..@lot.poses[0], spot: @lot.poses[0].spot + offset })
+  @cones.push(@cones[0])
+}
+
 fn Scene.play_out(edit self) -> Outcome {
   rest = @lot.poses[0].rocking.tilt
   var swing = 0.0
@@ -105,6 +111,16 @@ test "a car that turns right round on its way rocks Pip equally from each side" 
   })
 
   expect swings[0].is_near(swings[1], 0.5)
+}
+
+test "a cone that's hit along with a neighbor rocks equally from each side" {
+  var scene = resting(Cone(first_design(:pip)), 0.0)
+  scene.add_neighbor(Vector { x: 0.5, y: 130.0 })
+  var mirrored = scene.mirrored()
+  push = Push { by: each(Pusher.car, :twin), speed: 1000.0, gap: 0.0, miss: 65.0 }
+  scene.push(push, 1.0)
+  mirrored.push(push, -1.0)
+  expect_mirrored(scene.play_out(), mirrored.play_out())
 }
 
 test "a poke to the right rolls a cone off its side, as one to the left does" {
