@@ -32,8 +32,10 @@ fn at_rest(cone: Cone, rest: F64) -> Rocking {
   Rocking { tilt: mark.tilt, is_at_rest: true }
 }
 
+// The car is parked at a slant, or a cone could meet its side from exactly in front or behind.
 fn resting(cone: Cone, rest: F64) -> Scene {
-  Scene { cones: [cone], lot: Lot { poses: [Pose { spot: middle, rocking: at_rest(cone, rest) }] } }
+  pose = Pose { spot: middle, rocking: at_rest(cone, rest) }
+  Scene { cones: [cone], lot: Lot { poses: [pose], car: Car { heading: 0.5 } } }
 }
 
 // The car starts at `from`, which is measured from the cone, and faces the way that it's going.
@@ -217,9 +219,6 @@ test "a cone and its mirror image, pushed in mirrored ways, rock alike and end o
       for side in [1.0, -1.0] {
         var scene = resting(cone, rest)
         scene.lot.poses[0].spot += offset
-
-        // A straight side of the parked car could be met from exactly in front, which picks a side.
-        scene.lot.car.heading = 0.5
         var mirrored = scene.mirrored()
         scene.push(push, side)
         mirrored.push(push, -side)
@@ -270,6 +269,32 @@ test "a cone that's hit from both sides at once rocks as its mirror image does" 
     }
 
     expect_mirrored(scene.play_out(), mirrored.play_out())
+  }
+}
+
+test "a cone that's hit along with a neighbor rocks as it does in a mirror" (
+  recipe: Recipe,
+  speed: Speed,
+  is_car: Bool,
+  slant: Notch,
+  is_steep: Bool,
+) {
+  // A steep push comes almost from the front or the back, at two cones in one row.
+  angle = F64(slant) * if is_steep { 1.57 } else { 0.7 }
+  cone = recipe.cone()
+  apart = 2.0 * cone.design.brim_radius() + 2.0
+  by: Pusher = if is_car { :car } else { :twin }
+  push = Push { by, speed: F64(speed), gap: 0.0, miss: apart / 2.0, slant: angle }
+  for rest in cone.rests().map(it => degrees(it.tilt)) {
+    for side in [1.0, -1.0] {
+      var scene = resting(cone, rest)
+      beside = Vector { y: apart }.turned(angle)
+      scene.add_neighbor(Vector { x: beside.x * side + 0.5, y: beside.y.round() })
+      var mirrored = scene.mirrored()
+      scene.push(push, side)
+      mirrored.push(push, -side)
+      expect_mirrored(scene.play_out(), mirrored.play_out())
+    }
   }
 }
 
