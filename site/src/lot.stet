@@ -180,11 +180,14 @@ fn Lot.collide(edit self, cones: [Cone]) {
 
 // The order of the bumps decides how a pile-up goes, and which way two cones go when they're
 // exactly in line. So it comes from all that can tell them apart, except their names. The later of
-// two gets the bonk, so the fastest go first.
+// two gets the bonk, so the fastest go first. Next comes what a mirror doesn't change, so that
+// neither side is always hit first.
 fn Lot.bumping_order(self, cones: [Cone]) -> List<Int> {
   List.filled_by(cones.size, i => i).sorted_by(i => {
     bonk_age = @bonks.first_where(it => Int(it.member) == i)?.age else bonk_seconds
-    (-@poses[i].velocity.length(), @poses[i], cones[i].design, bonk_age)
+    pose = @poses[i]
+    place = (pose.spot.y, (pose.spot.x - @car.spot.x).abs())
+    (-pose.velocity.length(), place, pose, cones[i].design, bonk_age)
   })
 }
 
