@@ -309,7 +309,7 @@ test "from exactly in front or behind, the car's nose or its side tips a cone to
 ) {
   (way, is_broadside) = (Vector { y: each(1.0, -1.0) }, each(false, true))
   var scene = resting(Cone(first_design(:brick)), 0.0)
-  scene.lot.poses[0].spot.x = 200.0 + 4.3 * F64(place)
+  scene.lot.poses[0].spot.x = 140.0 + each(0.43, 4.3) * F64(place)
   scene.send_car(way * -170.0, way * 450.0)
   if is_broadside {
     scene.send_car(Vector { x: 0.37 * F64(place) - 47.0 } - way * 120.0, way * 450.0)
