@@ -10,8 +10,8 @@ import ./vector { Vector }
 const spin_per_speed = 0.0075
 
 // Which way a push tips a cone. Cones only rock sideways, so a push from the front or the back
-// tips one to whichever side it's nearer.
-fn tipping_share(push: Vector) -> F64 { (0.6 + 0.4 * push.x.abs()).copysign(push.x) }
+// tips one to whichever side it's nearer. If only rounding could tell, that's the right.
+fn tipping_share(push: Vector) -> F64 { (0.6 + 0.4 * push.x.abs()).copysign(push.x + 1e-9) }
 
 // The way from one middle to another. If they're in the very same place, any way will do.
 fn way_apart(gap: Vector) -> Vector {
