@@ -30,8 +30,8 @@ pub fn car_meets_cone(edit toy: Car, cone: Cone, edit pose: Pose) -> F64 {
   speed = (toy.velocity - pose.velocity).dot(push)
   if speed <= 0.0 { return 0.0 }
 
-  // The nose works like a plow, which throws cones aside and doesn't herd them all along. One that's
-  // dead ahead goes toward the player, whichever side the car comes from.
+  // The nose works like a plow, which throws cones aside and doesn't herd them all along. One
+  // that's dead ahead goes toward the player, whichever side the car comes from.
   ahead = toy.velocity.with_length(1.0)
   aside = ahead.turned((pi / 2.0).copysign(ahead.cross(push) + 1e-9 * ahead.x))
   pose.velocity += (push + aside * 0.35) * speed

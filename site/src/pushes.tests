@@ -10,7 +10,7 @@ import ./hand { Hand }
 import ./lot { Lot }
 import ./pose { Pose }
 import ./recipes { Recipe }
-import ./rocking { Rocking, gravity, inertia, tick }
+import ./rocking { Rocking, inertia, tick }
 import ./vector { Vector, wrapped }
 
 const middle = Vector { x: 750.0, y: 540.0 }
