@@ -11,9 +11,19 @@ in Chromium.
     stet test
     stet prove
 
+## A question for the owner
+
+Should a push be spared the first corner that a cone rolls over? A cone loses energy at every
+corner, and a mark can be a quarter of a degree short of the corner that it stands for. So about one
+poke in twenty on Surprise cones loses over a quarter of its energy just after it sets off, as the
+same poke does in a mirror. For now that loss stays, since sparing it would change how far pokes and
+the car swing cones that already match their mirror images.
+
 ## Playing
 
 - **The car.** Press *Shove the car*, drag it, press the asphalt to call it, or use the arrow keys.
+  From the left or the right, it throws a cone that's dead ahead toward the player, and it turns
+  right round with its nose away from the player.
 - **A cone.** Tap it to poke it, pull it over by its top, or carry it by its base. Several fingers
   can each hold one. Touching a cone, or its tile, puts it on the bench.
   The keyboard can poke a cone to the right, put it down on a rest or hit it with the car. It can't
@@ -31,6 +41,9 @@ in Chromium.
 - **When two cones collide,** each rocks away from the other. A still cone takes 70% of the knock
   and the one that hits it 30%, and two that meet head on take half each. The burst and the note are
   the slower one's. Things in the very same place are pushed apart.
+- **A push from neither side** still picks one. A tap on a cone's exact middle, straight above or
+  below its hub, tips it to the right. So does the car, from exactly in front or behind. When two
+  cones meet exactly that way, the slower tips to the left and the other to the right.
 - **Dares** are six things to try. A cone counts as down when it's tilted more than 65°.
 
 The browser keeps the designs, the stars and the sound setting. It doesn't keep where things are in
@@ -52,6 +65,10 @@ the old text to the key `cones.unread`.
    are.
 5. A cone and its mirror image show the same sway time and the same temper.
 6. A saved cone that can be read is never lost because another can't be.
+7. A resting cone and its mirror image, pushed in mirrored ways, rock equally far and end on
+   mirrored rests. That goes for a tap, the Poke button, the car and another cone.
+8. A push on a resting cone is never weaker for the side that it comes from. On any rest, the cone
+   sets off with all of the push's energy, on the edge that it's pushed toward.
 
 The page measures how high the center of weight is at every quarter of a degree of a full turn, to
 1e-12 mm. The marks, the graph and the rocking all come from that one list of heights.
@@ -103,6 +120,9 @@ rest that reshaping has taken away, or that a position stays a number.
 - Rule 4, by renaming the cones of generated pile-ups. Both cones of a collision rock, and an even
   cone that stands straight tips at least as far as a twin that hits it.
 - Rule 6, on generated mixes of good and damaged designs, and in the page.
+- Rule 7, to 0.5°, by mirroring the whole lot. The pushes are generated, at several angles and
+  speeds, beside the edges, and with a neighbor that's hit at the same time.
+- Rule 8, on every rest of generated cones, for each kind of push from each side.
 - The graph's marks don't cover the other kind or its words, and each rest's name takes one line.
 - The sway times, the graph, the dares, the gestures, Undo and saving.
 - Knocks aren't saved up before the first tap, and play after it. `test/sound.py` checks that in
@@ -113,6 +133,8 @@ collisions are tuned for fun and not for accuracy. A cone on an almost level slo
 downhill, so that it doesn't take minutes to settle. A still cone always takes more of a knock than
 a twin that hits it, but they rock opposite ways. So where a rest is much steeper on one side, as
 when a cone lies on its side, the one that's hit can still tip less.
+
+Where a rest is uneven, the same push can swing a cone further one way than the other.
 
 ## The code
 
