@@ -47,7 +47,9 @@ pub fn Car.advance(edit self, seconds: F64) {
 
   // To turn right round, it swings its nose away from the player, whichever side it was facing.
   var turn = wrapped(@velocity.angle() - @heading)
-  if turn.abs() > pi - 1e-9 { turn = if @velocity.x > 0.0 { pi } else { -pi } }
+  if turn.abs() > pi - 1e-9 {
+    turn = if @velocity.x > 0.0 { pi } else { -pi }
+  }
 
   // A car that's barely moving doesn't swing round for every little jiggle.
   grip = min(@velocity.length() / 500.0, 1.0)
