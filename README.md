@@ -13,11 +13,9 @@ in Chromium.
 
 ## A question for the owner
 
-Should a push be spared the first corner that a cone rolls over? A cone loses energy at every
-corner, and a mark can be a quarter of a degree short of the corner that it stands for. So about one
-poke in twenty on Surprise cones loses over a quarter of its energy just after it sets off, as the
-same poke does in a mirror. For now that loss stays, since sparing it would change how far pokes and
-the car swing cones that already match their mirror images.
+Should a run win a dare that its set-up already meets? Dares aren't won "by setting up", so for now
+it doesn't: laying six cones down and pressing *Go* is no Strike. Laying five down and knocking over
+a sixth is one.
 
 ## Playing
 
@@ -46,8 +44,46 @@ the car swing cones that already match their mirror images.
   cones meet exactly that way, the slower tips to the left and the other to the right.
 - **Dares** are six things to try. A cone counts as down when it's tilted more than 65°.
 
-The browser keeps the designs, the stars and the sound setting. It doesn't keep where things are in
-the lot. Hits are silent until the page has had a click, a finished tap or a key press.
+Hits are silent until the page has had a click, a finished tap or a key press.
+
+## Shots
+
+The page opens in free play. *Set up a shot* puts that lot aside, and *Free play* brings it back as
+it was left. Nothing in free play changes the shot.
+
+- **Setting up** holds the lot still. Carry a cone or the car, or Tab to one and use the arrow keys,
+  with Shift for larger steps. Places are 5 mm apart. A thing that's let go on another, or past an
+  edge, takes the nearest free place. The list under the bench picks a cone's starting rest, and
+  until one is picked, the cone starts on whichever rest is its lowest.
+- **The arrow** shows the aim, in whole degrees, and the power, in tenths of Shove's speed. Drag its
+  head, or use the sliders. *Start over* brings back the first shot. Undo is only for designs.
+- **A run** starts from the set-up at *Go*, and ends when everything is still. *Skip* jumps there.
+  Pushing, carrying, putting down or driving anything calls it off, with no result. After that, or
+  after the end, the lot can be played with as in free play, until *Set up again*. A change of
+  design or shot calls a run off too, and brings back the set-up.
+- **The result** shows each cone on its last rest, and stays until the next *Go*. If the previous
+  finished run was of the same shot, each verdict that changed stands out and says what it was.
+  - *Stayed up:* it was never down.
+  - *Got back up:* it was down at some moment, however brief, and isn't at the end.
+  - *Knocked down:* it's down at the end, and wasn't at the start.
+  - *Still down:* it's down at both.
+- **Reshaping** never changes the shot. A cone whose picked rest has gone starts on the nearest
+  resting mark, either way round. A tie goes to the one nearer upright, and then to the right.
+- **Things that have come to overlap,** by reshaping, a new rest or the car's turning, start moved
+  apart. The car stays, and so does the cone that's further back, or else further left. The other
+  starts at the nearest free place.
+- **Puzzles** are three shots that can't be changed, each with a goal and a star. They use the
+  player's designs, and only a finished run wins one.
+- **Dares** can be won in a run, but not one that the set-up already meets. The four that are about
+  a design are won at the bench, as soon as it's made.
+
+## What's saved
+
+The browser keeps the designs, the shot, the stars and the sound setting, and tabs follow each
+other. It doesn't keep results, or where things are in free play.
+
+A saved shot that can't be read goes back to the first shot, with a notice, and costs no design or
+star.
 
 A saved cone that can't be read goes back to its first design, and a notice names it. If nothing of
 the saved designs can be read, as when the text isn't JSON, all go back, and one notice says so. The
@@ -69,6 +105,11 @@ the old text to the key `cones.unread`.
    mirrored rests. That goes for a tap, the Poke button, the car and another cone.
 8. A push on a resting cone is never weaker for the side that it comes from. On any rest, the cone
    sets off with all of the push's energy, on the edge that it's pushed toward.
+9. The same shot with the same designs always ends exactly the same way, with the same places,
+   rests, verdicts and dares met. That's so at any frame rate, watched or skipped, whatever came
+   before.
+10. Every cone starts a run at rest on one of its own resting marks.
+11. Every verdict is true of the run that was played.
 
 The page measures how high the center of weight is at every quarter of a degree of a full turn, to
 1e-12 mm. The marks, the graph and the rocking all come from that one list of heights.
@@ -135,6 +176,10 @@ a twin that hits it, but they rock opposite ways. So where a rest is much steepe
 when a cone lies on its side, the one that's hit can still tip less.
 
 Where a rest is uneven, the same push can swing a cone further one way than the other.
+
+A cone loses energy at every corner that it rolls over, even the first, and a mark can be a quarter
+of a degree short of the corner that it stands for. So about one poke in twenty on Surprise cones
+loses over a quarter of its energy just after it sets off, as the same poke does in a mirror.
 
 ## The code
 
