@@ -13,6 +13,7 @@ pub const slack = 16.0
 const eagerness = 22.0
 
 pub type Thing = car | cone(Member)
+pub const things = Member.all.map(member => Thing.cone(member)) + [Thing.car]
 
 pub data Hand {
   holds: Thing,

@@ -4,7 +4,7 @@ import ./car { Car }
 import ./cast { Member }
 import ./cone { Cone }
 import ./ground
-import ./hand { Hand, Thing, slack }
+import ./hand { Hand, Thing, slack, things }
 import ./pose { Pose }
 import ./rocking { Rocking, tick }
 import ./vector { Vector }
@@ -39,6 +39,13 @@ pub fn Lot.new() -> Lot {
 
 pub fn Lot.pose(self, member: Member) -> edit Pose { @poses[Int(member)] }
 
+pub fn Lot.spot(self, thing: Thing) -> edit Vector {
+  match thing {
+    :car => @car.spot
+    :cone(member) => @pose(member).spot
+  }
+}
+
 pub fn Lot.is_still(self) -> Bool {
   @hands.is_empty()
     and @bonks.is_empty()
@@ -52,14 +59,7 @@ pub fn Lot.wake_cones(edit self) {
   for edit pose in @poses { pose.rocking.is_at_rest = false }
 }
 
-pub fn Lot.back_to_front(self) -> List<Thing> {
-  var things = Member.all.map(member => Thing.cone(member))
-  things.push(:car)
-  things.sorted_by(thing => match thing {
-    :car => @car.spot.y
-    :cone(member) => @pose(member).spot.y
-  })
-}
+pub fn Lot.back_to_front(self) -> List<Thing> { things.sorted_by(thing => @spot(thing).y) }
 
 // The thing that's drawn at a point of the picture. Failing that, it's one that's very near.
 pub fn Lot.thing_at(self, cones: [Cone], point: Vector) -> Thing? {

@@ -68,7 +68,7 @@ fn Pose.fly(edit self, seconds: F64) {
 }
 
 // The tip has to stay in the picture too, when the cone leans toward an edge.
-fn Pose.keep_in_lot(edit self, cone: Cone) {
+pub fn Pose.keep_in_lot(edit self, cone: Cone) {
   overhang = cone.design.tip().turned(@rocking.tilt).x
   @spot.x = @spot.x.clamp(15.0 - overhang, ground.width - 15.0 - overhang)
   ground.bounce(edit @spot, edit @velocity)
