@@ -38,7 +38,9 @@ pub fn Car.drive(edit self, direction: Vector, seconds: F64) {
   @velocity += (direction.with_length(top_speed) - @velocity) * (2.2 * seconds)
 }
 
-pub fn Car.shove(edit self, way: Vector) { @velocity = way.with_length(top_speed) }
+pub fn Car.shove(edit self, way: Vector, share: F64 = 1.0) {
+  @velocity = way.with_length(top_speed * share)
+}
 
 pub fn Car.advance(edit self, seconds: F64) {
   @velocity = @velocity.limited_to(top_speed).shortened(rolling_friction * seconds)

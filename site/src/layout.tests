@@ -1,7 +1,7 @@
 import ./design { Design }
 import ./hand { things }
-import ./recipes { cones_with, first_cones }
-import ./shot { Stand, aim_of }
+import ./recipes { Crowd, cones_with, first_cones }
+import ./shot { Stand }
 
 const widest = Design { reaches: [84; 5] }
 
@@ -64,20 +64,6 @@ test "the widest cones and the car all find room, even from one corner" {
   shot = Shot { stands: [Stand { place }; 8], car: place, aim: 45, power: 1 }
   cones = List.filled(8, Cone(Design { ..widest, height: 200, weight_y: -100 }))
   expect stays_put(lay_out(shot, cones), cones)
-}
-
-// Places are drawn from one corner, so that things often crowd each other and the edges.
-data Crowd { places: [(u8, u8); 9], rests: [i8?; 8], aim: u8, designs: [Design; 8] }
-
-fn Crowd.shot(self) -> Shot {
-  var shot = Shot { ..Shot.first(), aim: aim_of(Int(@aim) * 3) }
-  for i, thing in things {
-    shot.place(thing) = Place { x: Int(@places[i].0) * 2, y: Int(@places[i].1) * 2 }
-  }
-
-  for i, rest in @rests { shot.stands[i].rest = rest.map(it => Int(it) * 11) }
-
-  shot
 }
 
 test "any shot starts still, apart and inside, with each cone on one of its marks" (crowd: Crowd) {

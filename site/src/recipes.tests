@@ -4,6 +4,8 @@ import ./cast { Member, first_design }
 import ./cone { Cone }
 import ./design { Design, least_grams, most_grams }
 import ./editing { surprise }
+import ./hand { things }
+import ./shot { Place, Power, Shot, aim_of }
 
 pub type Base = uneven | mirrored | round
 
@@ -39,6 +41,21 @@ pub fn cones_with(member: Member, design: Design) -> List<Cone> {
   var cones = first_cones
   cones[Int(member)] = Cone(design)
   cones
+}
+
+// A generated shot and its designs. Places are drawn from one corner, so that things often
+// crowd each other and the edges.
+pub data Crowd { places: [(u8, u8); 9], rests: [i8?; 8], aim: u8, power: Power, designs: [Design; 8] }
+
+pub fn Crowd.shot(self) -> Shot {
+  var shot = Shot { ..Shot.first(), aim: aim_of(Int(@aim) * 3), power: @power }
+  for i, thing in things {
+    shot.place(thing) = Place { x: Int(@places[i].0) * 2, y: Int(@places[i].1) * 2 }
+  }
+
+  for i, rest in @rests { shot.stands[i].rest = rest.map(it => Int(it) * 11) }
+
+  shot
 }
 
 // Two cones of every sort, for a test in Chromium, which is too slow to run for each generated one.

@@ -1,0 +1,15 @@
+// What became of a cone in a run.
+
+pub table Verdict | title: Str {
+  stayed_up       | "Stayed up"
+  got_back_up     | "Got back up"
+  knocked_down    | "Knocked down"
+  still_down      | "Still down"
+}
+
+pub table judge(began_down: Bool, was_ever_down: Bool, ends_down: Bool) -> Verdict {
+  true  | _     | true  => :still_down
+  false | _     | true  => :knocked_down
+  _     | true  | false => :got_back_up
+  _     | false | false => :stayed_up
+}
