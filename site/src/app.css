@@ -14,6 +14,7 @@ main > :global(.workshop) { grid-area: 1 / 2 / 4 }
 main > :global(.dares), footer { grid-column: 1 / -1 }
 
 header { display: flex; flex-wrap: wrap; align-items: baseline; gap: 0 1rem }
+header p { flex-basis: 100% }
 h1 { font-size: 1.7rem; font-weight: 800 }
 h1 em { display: inline-block; color: var(--primary-text); font-style: normal; rotate: -5deg }
 

@@ -4,7 +4,7 @@ import widgets/tooltips
 import ./dares_view { DareList }
 import ./play
 import ./roster_view { Roster }
-import ./stage_view { Stage }
+import ./stage_view { ModeSwitch, Stage }
 import ./workshop
 import ./workshop_view { WorkshopView }
 
@@ -29,6 +29,7 @@ view Page() {
   <main on.keydown={press_key(event)} on.keyup={play.release_key(event.key)}>
     <header>
       <h1>"Cones That " <em>"Won’t"</em> " Stay Down"</h1>
+      <ModeSwitch/>
       <p class="muted">"Knock them over. Then change what’s inside, and try again."</p>
     </header>
     <Stage/>

@@ -1,6 +1,7 @@
 // Ways to read the page's drawings back.
 import json
 import test_tabs { BrowserTab, css, open_tab, wait }
+import ./cast { Member }
 import ./design { Design }
 import ./vector { Vector }
 
@@ -37,15 +38,14 @@ pub fn open_with_saved(text: Str) -> BrowserTab {
 }
 
 // Opens the page with this design on the bench.
-pub fn open_with_pip(design: Design) -> BrowserTab { open_with_saved(saved_as_pip(design)) }
+pub fn open_with_pip(design: Design) -> BrowserTab { open_with_saved(saved_as(:pip, design)) }
 
 // Puts a design on an open page's bench, as another tab would.
-pub fn change_pip(tab: BrowserTab, design: Design) {
-  tab.store(:local, "cones", saved_as_pip(design))
-  wait(20ms)
-}
+pub fn change_pip(tab: BrowserTab, design: Design) { change_cone(tab, :pip, design) }
 
-fn saved_as_pip(design: Design) -> Text { `{"designs":{"pip":` + json.encode(design) + "}}" }
+fn saved_as(member: Member, design: Design) -> Text {
+  `{"designs":{"` + member.name + `":` + json.encode(design) + "}}"
+}
 
 // It has a tipping point right beside each of its rests on its side.
 pub const thin = Design { reaches: [40; 5], height: 187, grams: 210, weight_y: 13 }
@@ -83,4 +83,39 @@ pub fn drag_on_bench(tab: BrowserTab, from: (F64, F64), to: (F64, F64)) {
 
 pub fn reading(tab: BrowserTab, part: Str) -> Text {
   tab.attribute(part, "aria-valuetext") else panic("{part} has no reading")
+}
+
+// Opens the page, and sets up the first shot with its aim turned 5° back.
+pub fn open_five_back() -> BrowserTab {
+  tab = open_tab("/")
+  tab.click("Sound")
+  tab.click("Set up a shot")
+  tab.type("Aim", "5")
+  tab
+}
+
+// Where everything is drawn in the lot, and how it's turned.
+pub fn scene(tab: BrowserTab) -> List<Text?> {
+  Member.all.map(it => tab.attribute(css("[data-cone={it.name}]"), "transform"))
+    + [tab.attribute(css(".car"), "transform"), tab.attribute(css(".car"), "style")]
+}
+
+pub fn skip_a_run(tab: BrowserTab) {
+  tab.click("Go")
+  tab.click("Skip")
+}
+
+// Looking after every frame would take ten times as long.
+pub fn watch_to_end(tab: BrowserTab) {
+  for _ in 0..30 {
+    if not tab.is_disabled("Skip") { wait(1s) }
+  }
+
+  expect tab.is_disabled("Skip")
+}
+
+// Saves a design as another tab would.
+pub fn change_cone(tab: BrowserTab, member: Member, design: Design) {
+  tab.store(:local, "cones", saved_as(member, design))
+  wait(20ms)
 }

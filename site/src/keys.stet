@@ -8,3 +8,8 @@ pub table arrow(key: Str) -> Vector? {
   "ArrowDown"  => Vector { y: 1.0 }
   else         => none
 }
+
+// For a slider, whose arrow keys mustn't drive the car as well.
+pub fn keep_arrows(event: KeyEvent) {
+  if arrow(event.key) is not none { event.stop_propagation() }
+}

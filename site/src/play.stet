@@ -1,9 +1,11 @@
-// The lot as it is now, and the loop that moves it.
+// The lot as it is now, and the loops that move it.
 import ./cast { Member }
 import ./dares { met_in_lot }
 import ./keys { arrow }
 import ./lot { Lot }
-import ./rocking { Rocking }
+import ./rocking { Rocking, tick }
+import ./run { Run }
+import ./setup
 import ./sound
 import ./stars
 import ./vector { Vector }
@@ -12,61 +14,159 @@ import ./workshop
 // A hidden tab gets no frames, so a long gap counts as a short one.
 const longest_frame_ms = 50.0
 
-pub var lot = Lot()
+// Once a run has ended or been called off, its lot can be played with as free play's is.
+pub type Phase = free_play | setting_up | running | after_run
+pub var phase = Phase.free_play
+
+// The lot that hands and keys move, and free play's own while it's put aside for a shot.
+var loose = Lot()
+var put_aside = Lot()
+
+// The run that's playing, or whose lot is being played with.
+var run: Run? = none
 var held_keys = Set<Text>()
 
-task run {
-  run while not @lot.is_still()
+pub live lot = match @phase {
+  :free_play | :after_run => @loose
+  :setting_up => setup.lot
+  :running => @run?.lot else panic("Go makes a run")
+}
+
+fn seconds_between(last_frame: F64, now: F64) -> F64 {
+  min(now - last_frame, longest_frame_ms) / 1000.0
+}
+
+task move_loose_lot {
+  run while @phase is :free_play | :after_run and not @loose.is_still()
 
   var last_frame = await Window.next_frame()
   loop {
     now = await Window.next_frame()
-    @lot.advance(workshop.cones, min(now - last_frame, longest_frame_ms) / 1000.0)
-    sound_new_bonks()
-    stars.award(met_in_lot(@lot))
+    @loose.advance(workshop.cones, seconds_between(last_frame, now))
+    sound_new_bonks(@loose)
+    stars.award(if @run is some(run) { run.earned_in(@loose) } else { met_in_lot(@loose) })
     last_frame = now
   }
 }
 
+// The frames only decide how many of the run's ticks are shown at a time.
+task play_run {
+  run while @phase == :running
+
+  var last_frame = await Window.next_frame()
+  var seconds_due = 0.0
+  loop {
+    now = await Window.next_frame()
+    seconds_due += seconds_between(last_frame, now)
+    while seconds_due >= tick {
+      if edit @run is some(run) {
+        run.step()
+        sound_new_bonks(run.lot)
+      }
+
+      seconds_due -= tick
+    }
+
+    follow_run()
+    last_frame = now
+  }
+}
+
+fn follow_run() {
+  if @run is some(run) {
+    stars.award(run.dares)
+    if run.is_over() { let_loose() }
+  }
+}
+
 // A taller cone has a lower note.
-fn sound_new_bonks() {
-  for bonk in @lot.bonks {
+fn sound_new_bonks(lot: Lot) {
+  for bonk in lot.bonks {
     height = F64(workshop.cones[Int(bonk.member)].design.height)
     if bonk.age == 0.0 { sound.knock(48_000.0 / height, bonk.strength) }
   }
 }
 
+task follow_changes {
+  restart on workshop.cones, setup.shot
+
+  if @run is some(run) and not run.is_of(setup.shot, workshop.cones) { set_up() }
+}
+
 task follow_workshop {
   restart on workshop.cones
 
-  @lot.wake_cones()
+  @loose.wake_cones()
+}
+
+fn enter(phase: Phase) {
+  let_go()
+  if @phase == :free_play { @put_aside = @loose }
+  @phase = phase
+  @run = none
+}
+
+pub fn play_freely() {
+  enter(:free_play)
+  @loose = @put_aside
+  @loose.wake_cones()
+}
+
+pub fn set_up() { enter(:setting_up) }
+
+pub fn go() {
+  enter(:running)
+  @run = Run(setup.shot, workshop.cones)
+}
+
+pub fn skip() {
+  if @phase != :running { return }
+  if edit @run is some(run) { run.skip_to_end() }
+  follow_run()
+}
+
+// Hands a run's lot over to the player. If the run isn't over, that calls it off.
+fn let_loose() {
+  if @phase != :running { return }
+  @loose = @lot
+  @phase = :after_run
 }
 
 pub fn press(id: Int, point: Vector) {
-  @lot.press(workshop.cones, id, point)
-  if @lot.hands.get(id)?.holds is some(:cone(member)) { workshop.choose(member) }
+  if @phase == :setting_up { return }
+  let_loose()
+  @loose.press(workshop.cones, id, point)
+  if @loose.hands.get(id)?.holds is some(:cone(member)) { workshop.choose(member) }
 }
 
 pub fn move_hand(id: Int, point: Vector) {
-  if @lot.hands.has(id) { @lot.move_hand(id, point) }
+  if @loose.hands.has(id) { @loose.move_hand(id, point) }
 }
 
-pub fn lift_hand(id: Int) { @lot.lift_hand(workshop.cones, id) }
+pub fn lift_hand(id: Int) { @loose.lift_hand(workshop.cones, id) }
 
 // The browser has taken the pointer away, which isn't a tap.
-pub fn lose_hand(id: Int) { _ = @lot.hands.swap_remove(id) }
+pub fn lose_hand(id: Int) { _ = @loose.hands.swap_remove(id) }
 
-pub fn poke(member: Member) { @lot.poke(workshop.cones, member) }
+pub fn poke(member: Member) {
+  let_loose()
+  @loose.poke(workshop.cones, member)
+}
 
-pub fn put_down(member: Member, tilt: F64) { @lot.pose(member).rocking = Rocking { tilt } }
+pub fn put_down(member: Member, tilt: F64) {
+  let_loose()
+  @loose.pose(member).rocking = Rocking { tilt }
+}
 
-pub fn tidy_up() { @lot = Lot { ..Lot(), steering: @lot.steering } }
+pub fn tidy_up() { @loose = Lot { ..Lot(), steering: @loose.steering } }
 
-pub fn shove_car() { @lot.shove_car() }
+pub fn shove_car() { @loose.shove_car() }
 
 pub fn hold_key(event: KeyEvent) {
   if arrow(event.key) is none or event.alt or event.ctrl or event.meta { return }
+  if @phase == :setting_up { return }
   event.prevent_default()
+  let_loose()
   @held_keys.add(event.key)
   steer()
 }
@@ -80,15 +180,19 @@ fn steer() {
   var steering = Vector {}
   for key in @held_keys { steering += arrow(key) else Vector {} }
 
-  @lot.steering = steering
+  @loose.steering = steering
+}
+
+fn let_go() {
+  @held_keys = Set<Text>()
+  @loose.hands.clear()
+  steer()
 }
 
 // A key or a button that's let go in another window is never reported.
 task let_go_on_blur {
   loop {
     await Window.wait_for(["blur"])
-    @held_keys = Set<Text>()
-    @lot.hands.clear()
-    steer()
+    let_go()
   }
 }

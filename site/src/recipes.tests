@@ -45,7 +45,13 @@ pub fn cones_with(member: Member, design: Design) -> List<Cone> {
 
 // A generated shot and its designs. Places are drawn from one corner, so that things often
 // crowd each other and the edges.
-pub data Crowd { places: [(u8, u8); 9], rests: [i8?; 8], aim: u8, power: Power, designs: [Design; 8] }
+pub data Crowd {
+  places: [(u8, u8); 9],
+  rests: [i8?; 8],
+  aim: u8,
+  power: Power,
+  designs: [Design; 8],
+}
 
 pub fn Crowd.shot(self) -> Shot {
   var shot = Shot { ..Shot.first(), aim: aim_of(Int(@aim) * 3), power: @power }

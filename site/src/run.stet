@@ -29,6 +29,10 @@ pub fn Run.new(shot: Shot, cones: [Cone]) -> Run {
   Run { shot, cones, lot, start: lot, was_ever_down }
 }
 
+pub fn Run.is_of(self, shot: Shot, cones: [Cone]) -> Bool {
+  @shot == shot and @cones.map(it => it.design) == cones.map(it => it.design)
+}
+
 pub fn Run.is_over(self) -> Bool { @lot.is_still() }
 
 pub fn Run.step(edit self) {

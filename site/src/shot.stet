@@ -18,7 +18,7 @@ pub type Power = Int where 1 <= it <= full_power
 const half_turn = 1440
 pub type Eighths = Int where -half_turn <= it <= half_turn
 
-// A spot on the ground, in millimeters.
+// A spot on the ground, in millimeters. These bounds are part of what's saved.
 pub data Place { x: Int, y: Int } where 0 <= x <= 1500 and 0 <= y <= 1080
 
 // Until a rest is picked, the cone starts on whichever is its lowest.

@@ -1,9 +1,14 @@
 .toolbar { display: flex; flex-wrap: wrap; align-items: center; gap: 0.375rem; padding: 0.625rem 0.75rem }
 p { flex: 1 1 10rem; margin: 0 0.375rem; font-size: 0.8rem; line-height: 1.3 }
 .primary { min-height: 2.6rem; padding-inline: 1.1rem; font-size: 1rem; font-weight: 700 }
-[aria-pressed="true"]:not(.icon) { background: #10203f; color: #a6ecff; box-shadow: 0 0 0 2px #a6ecff }
+.toolbar [aria-pressed="true"]:not(.icon) { background: #10203f; color: #a6ecff; box-shadow: 0 0 0 2px #a6ecff }
+.modes { align-self: center; margin-inline-start: auto }
+.modes button { font-weight: 700 }
+.modes [aria-pressed="true"] { background: var(--primary); color: var(--primary-foreground) }
 
 @media (width < 40rem) {
+  .modes { order: 1; display: flex; width: 100%; margin-top: 0.5rem }
+  .modes button { flex: 1 }
   .toolbar { padding: 0.25rem 0; border-radius: 0 }
   .toolbar button:not(.icon) { padding-inline: 0.6rem }
   .primary { flex: 1; font-size: 0.85rem }

@@ -2,6 +2,7 @@
 import icons { Icon }
 import ./lot_view { LotView }
 import ./play
+import ./shot_view { ShotSettings }
 import ./sound
 
 pub view Stage() {
@@ -10,15 +11,7 @@ pub view Stage() {
   <section class="panel stage" aria-label="Parking lot">
     <LotView shows_weights={@shows_weights}/>
     <div class="toolbar">
-      <button class="primary" on.click={play.shove_car()}>
-        <Icon name={icons.car}/>
-        "Shove the car"
-      </button>
-      <p class="muted">
-        "Or drag the car" <span class="wide-only">", or use the arrow keys"</span> ". "
-        "Tap a cone, pull its top or carry its base."
-      </p>
-      <button on.click={play.tidy_up()}>"Tidy up"</button>
+      if play.phase == :free_play { <FreePlayButtons/> } else { <RunButtons/> }
       <button aria-pressed={@shows_weights} on.click={@shows_weights = not @shows_weights}>
         "X-ray"
       </button>
@@ -32,5 +25,42 @@ pub view Stage() {
         <Icon name={if sound.is_muted { icons.volume_x } else { icons.volume_2 }}/>
       </button>
     </div>
+    if play.phase != :free_play { <ShotSettings/> }
   </section>
+}
+
+view FreePlayButtons() {
+  <button class="primary" on.click={play.shove_car()}>
+    <Icon name={icons.car}/>
+    "Shove the car"
+  </button>
+  <p class="muted">
+    "Or drag the car" <span class="wide-only">", or use the arrow keys"</span> ". "
+    "Tap a cone, pull its top or carry its base."
+  </p>
+  <button on.click={play.tidy_up()}>"Tidy up"</button>
+}
+
+view RunButtons() {
+  <button class="primary" on.click={play.go()}><Icon name={icons.play}/>"Go"</button>
+  <button disabled={play.phase != :running} on.click={play.skip()}>"Skip"</button>
+  <p class="muted">
+    match play.phase {
+      :running => "Hands off, or the run won’t count!"
+      :after_run => "Change a cone, and press Go to try the very same shot again."
+      else => "Carry things into place, pick each cone’s rest under the bench, and aim the arrow."
+    }
+  </p>
+  <button disabled={play.phase == :setting_up} on.click={play.set_up()}>"Set up again"</button>
+}
+
+pub view ModeSwitch() {
+  live is_free = play.phase == :free_play
+
+  <div class="modes segmented" role="group" aria-label="How to play">
+    <button aria-pressed={@is_free} on.click={if not @is_free { play.play_freely() }}>
+      "Free play"
+    </button>
+    <button aria-pressed={not @is_free} on.click={play.set_up()}>"Set up a shot"</button>
+  </div>
 }

@@ -4,7 +4,7 @@ import ./bench_view { BenchView }
 import ./cast { first_design }
 import ./design { least_grams, most_grams }
 import ./hills_view { Hills }
-import ./keys { arrow }
+import ./keys { keep_arrows }
 import ./play
 import ./rests_view { Rests }
 import ./temper { longest_sway, sway_seconds, temper }
@@ -15,7 +15,9 @@ pub view WorkshopView() {
     <Heading/>
     <div class="bench-frame">
       <BenchView/>
-      <button on.click={play.poke(workshop.chosen)}><Icon name={icons.pointer}/>"Poke"</button>
+      <button disabled={play.phase == :setting_up} on.click={play.poke(workshop.chosen)}>
+        <Icon name={icons.pointer}/>"Poke"
+      </button>
     </div>
     <Settings/>
     <Buttons/>
@@ -54,7 +56,7 @@ view Settings() {
         value={@grams}
         on.input={workshop.preview_grams(value)}
         on.change={workshop.finish()}
-        on.keydown={if arrow(event.key) is not none { event.stop_propagation() }}
+        on.keydown={keep_arrows(event)}
       />
       <output>"{@grams} g"</output>
     </label>

@@ -1,0 +1,73 @@
+// The controls for the car's aim and power.
+import icons { Icon }
+import ./keys { keep_arrows }
+import ./play
+import ./setup
+import ./shot { Aim, full_power }
+
+// Back is away from the player.
+fn aim_name(aim: Aim) -> Text {
+  way = if aim > 0 { "back" } else { "forward" }
+  match aim.abs() {
+    0 => "Right"
+    1..=89 => "Right, {aim.abs()}° {way}"
+    90 => "Straight {way}"
+    91..=179 => "Left, {180 - aim.abs()}° {way}"
+    else => "Left"
+  }
+}
+
+fn start_over() {
+  setup.start_over()
+  play.set_up()
+}
+
+pub view ShotSettings() {
+  live aim = setup.shot.aim
+  live power = setup.shot.power
+
+  <div class="shot">
+    <div class="aim">
+      <label for="aim">"Aim"</label>
+      <Turn by={-1} label="Turn 1° clockwise"><Icon name={icons.rotate_cw}/></Turn>
+      <input
+        id="aim"
+        type="range"
+        min="-179"
+        max="180"
+        aria-valuetext={aim_name(@aim)}
+        value={@aim}
+        on.input={setup.set_aim(value)}
+        on.keydown={keep_arrows(event)}
+      />
+      <Turn by={1} label="Turn 1° counterclockwise"><Icon name={icons.rotate_ccw}/></Turn>
+      <output>{aim_name(@aim)}</output>
+    </div>
+    <div class="power">
+      <label for="power">"Power"</label>
+      <input
+        id="power"
+        type="range"
+        min="1"
+        max={full_power}
+        value={@power}
+        on.input={setup.set_power(value)}
+        on.keydown={keep_arrows(event)}
+      />
+      <output>"{@power}"</output>
+    </div>
+    <button class="small" on.click={start_over()}>"Start over"</button>
+  </div>
+}
+
+// A finger can't find one degree on the slider.
+view Turn(by: Int, label: Str, children: view()) {
+  <button
+    class="small icon"
+    aria-label={label}
+    data-tip={label}
+    on.click={setup.set_aim(setup.shot.aim + by)}
+  >
+    children()
+  </button>
+}
