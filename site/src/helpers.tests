@@ -119,3 +119,6 @@ pub fn change_cone(tab: BrowserTab, member: Member, design: Design) {
   tab.store(:local, "cones", saved_as(member, design))
   wait(20ms)
 }
+
+// The result's verdicts, in the order of `Member.all`.
+pub fn verdicts(tab: BrowserTab) -> List<Text> { tab.texts(css(".result .verdict")) }

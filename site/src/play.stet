@@ -3,6 +3,7 @@ import ./cast { Member }
 import ./dares { met_in_lot }
 import ./keys { arrow }
 import ./lot { Lot }
+import ./report { Report }
 import ./rocking { Rocking, tick }
 import ./run { Run }
 import ./setup
@@ -25,6 +26,11 @@ var put_aside = Lot()
 // The run that's playing, or whose lot is being played with.
 var run: Run? = none
 var held_keys = Set<Text>()
+
+// The last finished run's report is kept after the next Go, to compare with, but no longer shown.
+var report: Report? = none
+var shows_report = false
+pub live shown_report = if @shows_report { @report } else { none }
 
 pub live lot = match @phase {
   :free_play | :after_run => @loose
@@ -75,7 +81,10 @@ task play_run {
 fn follow_run() {
   if @run is some(run) {
     stars.award(run.dares)
-    if run.is_over() { let_loose() }
+    if not run.is_over() { return }
+    @report = Report(run, @report)
+    @shows_report = true
+    let_loose()
   }
 }
 
@@ -116,6 +125,7 @@ pub fn set_up() { enter(:setting_up) }
 
 pub fn go() {
   enter(:running)
+  @shows_report = false
   @run = Run(setup.shot, workshop.cones)
 }
 

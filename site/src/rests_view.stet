@@ -3,7 +3,7 @@ import ./cone_view { Portrait }
 import ./play
 import ./workshop
 
-fn angle_name(tilt: F64) -> Text {
+pub fn angle_name(tilt: F64) -> Text {
   degrees = tilt.to_degrees().abs().round_to(2)
   if degrees == 0.0 { "Upright" } else { "{degrees}° {if tilt < 0.0 { "left" } else { "right" }}" }
 }

@@ -60,6 +60,12 @@ pub fn Shot.heading(self) -> F64 { F64(-@aim).to_radians() }
 
 fn Stand.wished_rest(self, cone: Cone) -> Eighths { @rest else eighths(cone.lowest_rest()) }
 
+pub fn Shot.with_rests_picked(take self, cones: [Cone]) -> Shot {
+  for i, edit stand in @stands { stand.rest = stand.wished_rest(cones[i]) }
+
+  self
+}
+
 // The tilt of the resting mark that's nearest to the wished one, either way round. A tie goes to
 // the one nearer upright, and then to the right.
 pub fn Stand.starting_tilt(self, cone: Cone) -> F64 {

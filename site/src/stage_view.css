@@ -2,6 +2,12 @@
 p { flex: 1 1 10rem; margin: 0 0.375rem; font-size: 0.8rem; line-height: 1.3 }
 .primary { min-height: 2.6rem; padding-inline: 1.1rem; font-size: 1rem; font-weight: 700 }
 .toolbar [aria-pressed="true"]:not(.icon) { background: #10203f; color: #a6ecff; box-shadow: 0 0 0 2px #a6ecff }
+
+/* The hints share one box, or the bench would jump under a finger as one took another's place. */
+.hints { display: grid; align-items: center }
+.hints span { grid-area: 1 / 1 }
+.hints span:not(.now) { visibility: hidden }
+
 .modes { align-self: center; margin-inline-start: auto }
 .modes button { font-weight: 700 }
 .modes [aria-pressed="true"] { background: var(--primary); color: var(--primary-foreground) }

@@ -2,6 +2,7 @@
 import icons { Icon }
 import ./lot_view { LotView }
 import ./play
+import ./report_view { ReportView }
 import ./shot_view { ShotSettings }
 import ./sound
 
@@ -25,7 +26,10 @@ pub view Stage() {
         <Icon name={if sound.is_muted { icons.volume_x } else { icons.volume_2 }}/>
       </button>
     </div>
-    if play.phase != :free_play { <ShotSettings/> }
+    if play.phase != :free_play {
+      <ShotSettings/>
+      <ReportView/>
+    }
   </section>
 }
 
@@ -44,12 +48,14 @@ view FreePlayButtons() {
 view RunButtons() {
   <button class="primary" on.click={play.go()}><Icon name={icons.play}/>"Go"</button>
   <button disabled={play.phase != :running} on.click={play.skip()}>"Skip"</button>
-  <p class="muted">
-    match play.phase {
-      :running => "Hands off, or the run won’t count!"
-      :after_run => "Change a cone, and press Go to try the very same shot again."
-      else => "Carry things into place, pick each cone’s rest under the bench, and aim the arrow."
-    }
+  <p class="hints muted">
+    <span class.now={play.phase == :setting_up}>
+      "Carry things into place, aim the arrow, and pick each cone’s rest under the bench."
+    </span>
+    <span class.now={play.phase == :running}>"Hands off, or the run won’t count!"</span>
+    <span class.now={play.phase == :after_run}>
+      "Change a cone, and press Go to try the very same shot again."
+    </span>
   </p>
   <button disabled={play.phase == :setting_up} on.click={play.set_up()}>"Set up again"</button>
 }

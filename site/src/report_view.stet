@@ -1,0 +1,36 @@
+// Each cone on its last rest, with its verdict.
+import ./cone { Cone }
+import ./cone_view { Portrait }
+import ./play
+import ./report { Fate, Report }
+import ./rests_view { angle_name }
+import ./setup
+import ./workshop
+
+// It's there even while it's empty, so that a screen reader hears it fill.
+pub view ReportView() {
+  <div class="result" role="status" aria-label="Result">
+    if play.shown_report is some(report) {
+      <h2>"What happened " <small class="muted">{remark(report)}</small></h2>
+      <ul>
+        for fate in report.fates {
+          <FateCard fate={fate} cone={report.run.cones[Int(fate.member)]}/>
+        }
+      </ul>
+    }
+  </div>
+}
+
+fn remark(report: Report) -> Str {
+  if report.run.is_of(setup.shot, workshop.cones) { "" } else { "before your latest change" }
+}
+
+view FateCard(fate: Fate, cone: Cone) {
+  <li class.changed={fate.was is not none}>
+    <Portrait cone={cone} color={fate.member.color} tilt={fate.tilt}/>
+    <b>{fate.member.title}</b>
+    <span class="verdict">{fate.verdict.title}</span>
+    <small class="rest">{angle_name(fate.tilt)}</small>
+    if fate.was is some(was) { <strong>"Was “{was.title}”"</strong> }
+  </li>
+}
