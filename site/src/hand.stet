@@ -17,7 +17,7 @@ pub const things = Member.all.map(member => Thing.cone(member)) + [Thing.car]
 
 pub data Hand {
   holds: Thing,
-  // The point that was gripped, measured from the cone's hub or the car's spot.
+  // The point that was gripped, measured from the thing's spot, or in play from a cone's hub.
   grip: Vector,
   start: Vector,
   at: Vector,
@@ -44,6 +44,7 @@ pub fn Hand.pull_cone(self, cone: Cone, edit pose: Pose) {
   }
 }
 
-pub fn Hand.pull_car(self, edit car: Car, seconds: F64) {
-  car.pull_toward(ground.from_picture(@at - @grip), seconds)
-}
+// Where on the ground the hand wants a thing that's gripped from its spot.
+pub fn Hand.goal(self) -> Vector { ground.from_picture(@at - @grip) }
+
+pub fn Hand.pull_car(self, edit car: Car, seconds: F64) { car.pull_toward(@goal(), seconds) }

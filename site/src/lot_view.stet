@@ -8,6 +8,7 @@ import ./lot { Bonk, bonk_seconds }
 import ./play
 import ./pose { Pose }
 import ./scenery { Scenery }
+import ./setup_view { Handles }
 import ./vector { Vector }
 import ./workshop
 
@@ -21,7 +22,7 @@ pub view LotView(shows_weights: Bool) {
   <svg
     class="lot"
     viewBox="0 0 {ground.width} {ground.picture_height}"
-    role="img"
+    role={if play.phase == :setting_up { "group" } else { "img" }}
     aria-label="The parking lot"
     on.pointerdown={if event.button == 0 { play.press(event.id, point_of(event)) }}
     on.pointermove={play.move_hand(event.id, point_of(event))}
@@ -37,6 +38,7 @@ pub view LotView(shows_weights: Bool) {
       }
     }
     for bonk in play.lot.bonks { <Burst bonk={bonk}/> }
+    if play.phase == :setting_up { <Handles/> }
   </svg>
 }
 

@@ -143,20 +143,27 @@ fn let_loose() {
 }
 
 pub fn press(id: Int, point: Vector) {
-  if @phase == :setting_up { return }
+  if @phase == :setting_up { return setup.press(id, point) }
   let_loose()
   @loose.press(workshop.cones, id, point)
   if @loose.hands.get(id)?.holds is some(:cone(member)) { workshop.choose(member) }
 }
 
 pub fn move_hand(id: Int, point: Vector) {
+  if @phase == :setting_up { return setup.move_hand(id, point) }
   if @loose.hands.has(id) { @loose.move_hand(id, point) }
 }
 
-pub fn lift_hand(id: Int) { @loose.lift_hand(workshop.cones, id) }
+pub fn lift_hand(id: Int) {
+  if @phase == :setting_up { return setup.lift_hand(id) }
+  @loose.lift_hand(workshop.cones, id)
+}
 
 // The browser has taken the pointer away, which isn't a tap.
-pub fn lose_hand(id: Int) { _ = @loose.hands.swap_remove(id) }
+pub fn lose_hand(id: Int) {
+  if @phase == :setting_up { return setup.lose_hand(id) }
+  _ = @loose.hands.swap_remove(id)
+}
 
 pub fn poke(member: Member) {
   let_loose()
@@ -164,6 +171,7 @@ pub fn poke(member: Member) {
 }
 
 pub fn put_down(member: Member, tilt: F64) {
+  if @phase == :setting_up { return setup.pick_rest(member, tilt) }
   let_loose()
   @loose.pose(member).rocking = Rocking { tilt }
 }
@@ -196,6 +204,7 @@ fn steer() {
 fn let_go() {
   @held_keys = Set<Text>()
   @loose.hands.clear()
+  setup.let_go()
   steer()
 }
 

@@ -21,4 +21,5 @@ button {
 }
 
 button:hover { background: var(--paper-line) }
+button[aria-pressed="true"] { box-shadow: inset 0 0 0 2px var(--primary) }
 button :global(svg) { width: 3.25rem; height: auto }

@@ -1,4 +1,5 @@
-// The ways in which the chosen cone can rest. Each is a button that puts it down that way.
+// The ways in which the chosen cone can rest. Each is a button that puts it down that way, or
+// in a set-up starts it that way.
 import ./cone_view { Portrait }
 import ./play
 import ./workshop
@@ -11,6 +12,9 @@ pub fn angle_name(tilt: F64) -> Text {
 pub view Rests() {
   live rests = workshop.cone.rests()
   live tipping_count = workshop.cone.marks.count(it => it.kind == :unstable)
+  live is_picking = play.phase == :setting_up
+  live start = if @is_picking { some(play.lot.pose(workshop.chosen).rocking.tilt) } else { none }
+  live name = workshop.chosen.title
 
   <div class="rests">
     <h3>"{@rests.size.with_noun("resting mark")}, {@tipping_count.with_noun("tipping point")}"</h3>
@@ -19,7 +23,10 @@ pub view Rests() {
         <li>
           <button
             class="plain"
-            data-tip="Put {workshop.chosen.title} down this way"
+            data-tip={
+              if @is_picking { "Start {@name} this way" } else { "Put {@name} down this way" }
+            }
+            aria-pressed={@start.map(it => it == rest.tilt)}
             on.click={play.put_down(workshop.chosen, rest.tilt)}
           >
             <Portrait cone={workshop.cone} color={workshop.chosen.color} tilt={rest.tilt}/>

@@ -1,0 +1,193 @@
+import test_tabs { BrowserTab, css, open_tab, wait }
+import ./cast { Member, first_design }
+import ./design { Design }
+import ./helpers {
+  car, change_cone, change_pip, drag_on_bench, hub, numbers, open_five_back, point_in_lot, scene,
+  skip_a_run, tilt, verdicts,
+}
+import ./vector { Vector }
+
+with test_tabs
+
+fn open_set_up() -> BrowserTab {
+  tab = open_five_back()
+  tab.click("Start over")
+  tab
+}
+
+// Where a thing stands, in millimeters from the left and from the back.
+fn place(tab: BrowserTab, name: Str) -> List<F64> {
+  numbers(tab, "[aria-label='Move {name}']", "aria-valuetext")
+}
+
+fn carry(tab: BrowserTab, from: Vector, across: F64, forward: F64) {
+  point_in_lot(tab, from)
+  tab.pointer_down()
+  point_in_lot(tab, from + Vector { x: across, y: forward * ground.squash })
+  tab.pointer_up()
+}
+
+test "Brick gets back up in a shot that neither a reload nor free play changes" {
+  set_time_limit(120s)
+  tab = open_set_up()
+  tab.click("Brick")
+  tab.click("112.75° right")
+  carry(tab, car(tab) - Vector { y: 30.0 }, 630.0, -410.0)
+  tab.type("Aim", "180")
+  tab.type("Power", "6")
+  expect place(tab, "the car") == [800.0, 190.0] and tilt(tab, "brick") == 112.75
+  start = scene(tab)
+  skip_a_run(tab)
+  end = scene(tab)
+  expect verdicts(tab)[7] == "Got back up" and tilt(tab, "brick") == 0.0
+
+  tab.reload()
+  tab.click("Set up a shot")
+  expect scene(tab) == start and verdicts(tab).is_empty()
+  tab.click("Free play")
+  tab.click("Shove the car")
+  wait(1s)
+  tab.click("Tidy up")
+  tab.click("Brick")
+  tab.click("112.75° left")
+  tab.click("Set up a shot")
+  expect scene(tab) == start
+  skip_a_run(tab)
+  expect scene(tab) == end
+}
+
+test "a cone that loses its picked rest starts on another, until Undo brings it back" {
+  set_time_limit(120s)
+  tab = open_set_up()
+  tab.click("Dozy")
+  expect tab.texts(css(".rests [aria-pressed=true]")) == ["Upright"]
+  tab.click("107.25° left")
+  tab.type("Power", "1")
+  skip_a_run(tab)
+  expect verdicts(tab)[1] == "Still down"
+
+  drag_on_bench(tab, (0.0, 9.0), (0.0, 30.0))
+  expect tilt(tab, "dozy") == 0.0 and tab.texts(css(".rests [aria-pressed=true]")) == ["Upright"]
+  skip_a_run(tab)
+  expect verdicts(tab)[1] == "Stayed up"
+  tab.click("Undo")
+  expect tilt(tab, "dozy") == -107.25
+}
+
+test "picking the rest that a cone started on anyway is still the same shot" {
+  tab = open_five_back()
+  skip_a_run(tab)
+  tab.click("Set up again")
+  tab.click("Dozy")
+  tab.click("107.25° left")
+  tab.click("Upright")
+  change_cone(tab, :dozy, Design { ..first_design(:dozy), weight_y: 30 })
+  skip_a_run(tab)
+  expect tab.texts(css(".changed b")) == ["Dozy"]
+}
+
+test "cones that have come to overlap start apart, and later where they were put" {
+  tab = open_set_up()
+  tab.press_in("Move Dot", "down")
+  for _ in 0..4 { tab.press("shift+left") }
+  for _ in 0..6 { tab.press("left") }
+  expect place(tab, "Dot") == [610.0, 685.0] and tab.attribute("Dot", "aria-pressed") == "true"
+  tab.type("Power", "1")
+
+  change_pip(tab, Design { reaches: [84; 5] })
+  expect hub(tab, "dot").x - hub(tab, "pip").x >= 84.0 + 48.0
+  (pip, dot) = (hub(tab, "pip"), hub(tab, "dot"))
+
+  // A key that can't move Dot mustn't make its new place the one that it was put in.
+  tab.press_in("Move Dot", "left")
+  skip_a_run(tab)
+  expect verdicts(tab)[0] == "Stayed up" and verdicts(tab)[4] == "Stayed up"
+  expect hub(tab, "pip") == pip and hub(tab, "dot") == dot
+  change_pip(tab, Design {})
+  expect place(tab, "Pip") == [500.0, 685.0] and place(tab, "Dot") == [610.0, 685.0]
+}
+
+test "the keys can't move a thing into another, or past an edge" {
+  tab = open_set_up()
+  for _ in 0..3 { tab.press_in("Move the car", "shift+left") }
+  expect place(tab, "the car") == [130.0, 600.0]
+  tab.press_in("Move Dot", "down")
+  for _ in 0..8 { tab.press("shift+left") }
+  expect place(tab, "Dot") == [610.0, 685.0] and place(tab, "Pip") == [500.0, 685.0]
+}
+
+test "a cone is carried by any part, and can't be left on another" {
+  set_time_limit(120s)
+  tab = open_set_up()
+  carry(tab, hub(tab, "dot") - Vector { y: 60.0 }, -290.0, 5.0)
+  expect place(tab, "Dot") == [610.0, 685.0] and place(tab, "Pip") == [500.0, 685.0]
+  expect tilt(tab, "dot") == 0.0
+
+  before = scene(tab)
+  carry(tab, hub(tab, "tilly"), 8.0, 0.0)
+  carry(tab, Vector { x: 1200.0, y: 850.0 }, -200.0, 0.0)
+  wait(1s)
+  expect scene(tab) == before and tab.attribute("Tilly", "aria-pressed") == "true"
+}
+
+test "two fingers carry two cones, which can't both be left in one place" {
+  set_time_limit(120s)
+  tab = open_set_up()
+  (dot, bumble) = (hub(tab, "dot"), hub(tab, "bumble"))
+  tab.finger_down(css(".lot"), dot.x, dot.y, finger: 1)
+  tab.finger_down(css(".lot"), bumble.x, bumble.y, finger: 2)
+  tab.finger_move(css(".lot"), 1000.0, dot.y + 220.0 * 0.6, finger: 1)
+  tab.finger_move(css(".lot"), 1020.0, bumble.y + 215.0 * 0.6, finger: 2)
+  expect hub(tab, "dot").x.is_near(1000.0, 2.0) and hub(tab, "bumble").x.is_near(1020.0, 2.0)
+  tab.finger_up(finger: 1)
+  tab.finger_up(finger: 2)
+  expect place(tab, "Dot") == [1000.0, 900.0] and place(tab, "Bumble") == [1120.0, 900.0]
+}
+
+test "a cone that's in the air at Go, or as the touch is lost, goes back to its place" {
+  set_time_limit(120s)
+  tab = open_set_up()
+  dot = hub(tab, "dot")
+  tab.finger_down(css(".lot"), dot.x, dot.y)
+  tab.finger_move(css(".lot"), 1000.0, 800.0)
+  if each(true, false) {
+    tab.cancel_touch()
+  } else {
+    tab.press_in("Go", "enter")
+    tab.finger_up()
+    expect tab.is_enabled("Skip")
+    tab.click("Set up again")
+  }
+
+  expect hub(tab, "dot") == dot
+}
+
+fn lighten_and_lay_down(tab: BrowserTab, members: [Member]) {
+  for member in members {
+    tab.click(member.title)
+    tab.type("Heaviness", "20")
+    tab.click(css(".rests li:last-child button"))
+  }
+}
+
+test "laying every cone down in a set-up wins no dare, whatever comes next" {
+  tab = open_set_up()
+  tab.set_frame_rate(20)
+  tab.type("Power", "1")
+  lighten_and_lay_down(tab, Member.all)
+  tab.click("Go")
+  each(wait(2s), tab.click("Skip"), tab.press("up"), tab.click("Free play"))
+  tab.click("Poke")
+  wait(300ms)
+  expect tab.texts(css(".dares h2")) == ["Dares 0 of 6"]
+}
+
+test "a run that knocks the sixth cone down wins the strike, watched or skipped" {
+  tab = open_five_back()
+  tab.set_frame_rate(4)
+  lighten_and_lay_down(tab, [:flop, :tilly, :dot, :bumble, :brick])
+  expect tab.count(css(".won")) == 0
+  tab.click("Go")
+  each(wait(8s), tab.click("Skip"))
+  expect tab.texts(css(".won b")) == ["Strike"]
+}
