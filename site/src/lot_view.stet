@@ -8,7 +8,7 @@ import ./lot { Bonk, bonk_seconds }
 import ./play
 import ./pose { Pose }
 import ./scenery { Scenery }
-import ./setup_view { Handles }
+import ./setup_view { AimArrow, Handles }
 import ./vector { Vector }
 import ./workshop
 
@@ -38,7 +38,10 @@ pub view LotView(shows_weights: Bool) {
       }
     }
     for bonk in play.lot.bonks { <Burst bonk={bonk}/> }
-    if play.phase == :setting_up { <Handles/> }
+    if play.phase == :setting_up {
+      <AimArrow/>
+      <Handles/>
+    }
   </svg>
 }
 

@@ -1,9 +1,10 @@
 // The shot that's being set up. Each change is saved at once.
 import storage
 import widgets/toasts
+import ./aiming { Arrow, knob_radius }
 import ./cast { Member }
 import ./ground
-import ./hand { Hand, Thing }
+import ./hand { Hand, Thing, slack }
 import ./layout { carried_spot, free_place, lay_out }
 import ./lot { Lot }
 import ./shot { Power, Shot, aim_of, eighths }
@@ -16,8 +17,13 @@ pub live shot = @saved.value
 // The hands that are down, by the browser's id for each pointer. The shot only changes at a drop.
 var hands = Map<Int, Hand>()
 
+// The pointer that's holding the arrow's knob, where it pressed, and how the arrow was then.
+data Aiming { pointer: Int, start: Vector, arrow: Arrow }
+var aiming: Aiming? = none
+
 live laid_out = lay_out(@shot, workshop.cones)
 pub live lot = with_things_carried(@laid_out)
+pub live arrow = Arrow(@shot, @lot.car.spot)
 
 fn with_things_carried(take lot: Lot) -> Lot {
   for _, hand in @hands {
@@ -59,7 +65,16 @@ pub fn nudge(thing: Thing, by: Vector) {
 
 // A thing can only be held by one hand, so a second hand takes it from the first.
 pub fn press(id: Int, point: Vector) {
-  holds = @lot.thing_at(workshop.cones, point) else return
+  pressed = @lot.thing_at(workshop.cones, point)
+
+  // The knob is small on a phone, so it has more slack where that takes no press from a thing.
+  reach = knob_radius + if pressed is none { 4.0 * slack } else { 0.0 }
+  if (point - @arrow.knob()).length() <= reach {
+    @aiming = Aiming { pointer: id, start: point, arrow: @arrow }
+    return
+  }
+
+  holds = pressed else return
   if holds is :cone(member) { workshop.choose(member) }
   grip = point - ground.to_picture(@lot.spot(holds))
   @hands.retain((_, other) => other.holds != holds)
@@ -68,14 +83,26 @@ pub fn press(id: Int, point: Vector) {
 
 pub fn move_hand(id: Int, point: Vector) {
   if edit @hands.get(id) is some(hand) { hand.move_to(point) }
+  if @aiming is some(held) and held.pointer == id {
+    (aim, power) = held.arrow.dragged(point - held.start)
+    if (aim, power) != (@shot.aim, @shot.power) {
+      @saved.change(it => it = Shot { ..it, aim, power })
+    }
+  }
 }
 
 pub fn lift_hand(id: Int) {
-  hand = @hands.swap_remove(id) else return
-  if hand.has_moved { put(hand.holds, hand.goal()) }
+  if @hands.get(id) is some(hand) and hand.has_moved { put(hand.holds, hand.goal()) }
+  lose_hand(id)
 }
 
 // A thing that's never put down goes back to where it was.
-pub fn lose_hand(id: Int) { _ = @hands.swap_remove(id) }
+pub fn lose_hand(id: Int) {
+  _ = @hands.swap_remove(id)
+  if @aiming?.pointer == id { @aiming = none }
+}
 
-pub fn let_go() { @hands.clear() }
+pub fn let_go() {
+  @hands.clear()
+  @aiming = none
+}

@@ -1,9 +1,25 @@
 // What's drawn over the lot while a shot is being set up.
+import ./aiming { knob_radius, tail }
 import ./ground
 import ./hand { Thing, things }
 import ./keys { arrow }
 import ./layout { grid }
 import ./setup
+
+pub view AimArrow() {
+  live aim = setup.arrow
+
+  <g
+    class="arrow"
+    transform="translate({ground.to_picture(@aim.car).svg()}) scale(1 {ground.squash}) rotate({@aim.heading.to_degrees().to_fixed(2)})"
+  >
+    <path d="M {min(tail, @aim.length)} -14 H {@aim.length} V -72 l 110 72 l -110 72 V 14 H {min(tail, @aim.length)} Z"/>
+  </g>
+  <g class="aim-knob" transform="translate({@aim.knob().svg()})" aria-hidden="true">
+    <circle r={knob_radius}/>
+    <text>"{@aim.power}"</text>
+  </g>
+}
 
 fn label(thing: Thing) -> Text {
   match thing {

@@ -162,6 +162,22 @@ test "a cone that's in the air at Go, or as the touch is lost, goes back to its 
   expect hub(tab, "dot") == dot
 }
 
+test "the arrow follows the aim and the power, and its knob sets them" {
+  set_time_limit(120s)
+  tab = open_set_up()
+  expect numbers(tab, ".aim-knob", "transform") == [620.0, 592.0]
+  carry(tab, Vector { x: 620.0, y: 592.0 }, -450.0, -252.0)
+  expect tab.texts(css(".shot output")) == ["Straight back", "4"]
+  expect numbers(tab, ".aim-knob", "transform") == [170.0, 440.8]
+  expect numbers(tab, ".arrow", "transform").last() == -90.0
+  expect tab.texts(css(".aim-knob")) == ["4"] and place(tab, "the car") == [170.0, 600.0]
+
+  point_in_lot(tab, Vector { x: 900.0, y: 800.0 })
+  expect tab.value("Power") == "4"
+  tab.click("Go")
+  expect tab.count(css(".arrow")) == 0
+}
+
 fn lighten_and_lay_down(tab: BrowserTab, members: [Member]) {
   for member in members {
     tab.click(member.title)
