@@ -11,7 +11,7 @@ main {
 }
 
 main > :global(.workshop) { grid-area: 1 / 2 / 4 }
-main > :global(.dares), footer { grid-column: 1 / -1 }
+main > :global(.puzzles), main > :global(.dares), footer { grid-column: 1 / -1 }
 
 header { display: flex; flex-wrap: wrap; align-items: baseline; gap: 0 1rem }
 header p { flex-basis: 100% }

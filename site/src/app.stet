@@ -1,7 +1,7 @@
 import widgets/shortcuts
 import widgets/toasts
 import widgets/tooltips
-import ./dares_view { DareList }
+import ./dares_view { DareList, PuzzleList }
 import ./play
 import ./roster_view { Roster }
 import ./stage_view { ModeSwitch, Stage }
@@ -27,7 +27,7 @@ fn press_key(event: KeyEvent) {
 
 view Page() {
   <main on.keydown={press_key(event)} on.keyup={play.release_key(event.key)}>
-    <header>
+    <header id="top">
       <h1>"Cones That " <em>"Won’t"</em> " Stay Down"</h1>
       <ModeSwitch/>
       <p class="muted">"Knock them over. Then change what’s inside, and try again."</p>
@@ -35,6 +35,7 @@ view Page() {
     <Stage/>
     <Roster/>
     <WorkshopView/>
+    <PuzzleList/>
     <DareList/>
     <footer class="muted">
       <b>"Why do they get up? "</b>

@@ -15,3 +15,4 @@ li div { display: grid }
 .won { background: light-dark(#fff4c2, #463d1e) }
 .won .star { color: #d98e00; opacity: 1 }
 .won .star :global(svg) { fill: #ffd23e }
+li button { flex: none; margin-inline-start: auto }

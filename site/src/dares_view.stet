@@ -1,21 +1,51 @@
-// The list of dares, with a star for each that has been won.
+// The lists of dares and puzzles, with a star for each that has been won.
 import icons { Icon }
 import ./dares { Dare }
+import ./play
+import ./puzzles { Puzzle, goal }
 import ./stars
+import ./workshop
 
 pub view DareList() {
   <section class="dares" aria-label="Dares">
     <h2>"Dares " <small>"{Dare.all.count(it => stars.won.has(it))} of {Dare.all.size}"</small></h2>
     <ul>
       for dare in Dare.all {
-        is_won = stars.won.has(dare)
-        <li class="panel" class.won={is_won}>
-          <span class="star" role="img" aria-label={if is_won { "Won" } else { "Not won yet" }}>
-            <Icon name={icons.star}/>
-          </span>
-          <div><b>{dare.title}</b><small>{dare.task}</small></div>
-        </li>
+        <Card title={dare.title} task={dare.task} is_won={stars.won.has(dare)}/>
       }
     </ul>
   </section>
+}
+
+pub view PuzzleList() {
+  live solved_count = Puzzle.all.count(it => stars.solved.has(it))
+
+  <section class="puzzles" aria-label="Puzzles">
+    <h2>"Puzzles " <small>"{@solved_count} of {Puzzle.all.size}"</small></h2>
+    <ul>
+      for puzzle in Puzzle.all {
+        <Card title={puzzle.title} task={puzzle.task()} is_won={stars.solved.has(puzzle)}>
+          <button aria-label="Try {puzzle.title}" on.click={try_puzzle(puzzle)}>"Try"</button>
+        </Card>
+      }
+    </ul>
+  </section>
+}
+
+// The list is far below the lot, so this brings the player back up.
+fn try_puzzle(puzzle: Puzzle) {
+  play.open_shot(puzzle)
+  workshop.choose(goal(puzzle)[0].0)
+  Window.scroll_to("top")
+  Window.focus("go")
+}
+
+view Card(title: Str, task: Str, is_won: Bool, children: view() = view() {}) {
+  <li class="panel" class.won={is_won}>
+    <span class="star" role="img" aria-label={if is_won { "Won" } else { "Not won yet" }}>
+      <Icon name={icons.star}/>
+    </span>
+    <div><b>{title}</b><small>{task}</small></div>
+    children()
+  </li>
 }

@@ -8,6 +8,7 @@ import ./lot { Bonk, bonk_seconds }
 import ./play
 import ./pose { Pose }
 import ./scenery { Scenery }
+import ./setup
 import ./setup_view { AimArrow, Handles }
 import ./vector { Vector }
 import ./workshop
@@ -40,7 +41,7 @@ pub view LotView(shows_weights: Bool) {
     for bonk in play.lot.bonks { <Burst bonk={bonk}/> }
     if play.phase == :setting_up {
       <AimArrow/>
-      <Handles/>
+      if setup.puzzle is none { <Handles/> }
     }
   </svg>
 }

@@ -3,6 +3,7 @@ import ./cast { Member }
 import ./dares { met_in_lot }
 import ./keys { arrow }
 import ./lot { Lot }
+import ./puzzles { Puzzle }
 import ./report { Report }
 import ./rocking { Rocking, tick }
 import ./run { Run }
@@ -84,6 +85,7 @@ fn follow_run() {
     if not run.is_over() { return }
     @report = Report(run, @report)
     @shows_report = true
+    if setup.puzzle is some(puzzle) and puzzle.is_won_by(run) { stars.award_puzzle(puzzle) }
     let_loose()
   }
 }
@@ -122,6 +124,13 @@ pub fn play_freely() {
 }
 
 pub fn set_up() { enter(:setting_up) }
+
+// With no puzzle, it's the player's own shot.
+pub fn open_shot(puzzle: Puzzle?) {
+  if puzzle != setup.puzzle { @shows_report = false }
+  setup.open(puzzle)
+  set_up()
+}
 
 pub fn go() {
   enter(:running)

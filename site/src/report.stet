@@ -11,7 +11,12 @@ pub data Report { run: Run, fates: List<Fate> }
 
 pub fn Report.new(run: Run, previous: Report?) -> Report {
   var fates = Member.all.map(member => {
-    Fate { member, tilt: run.lot.pose(member).rocking.tilt, verdict: run.verdict(member), was: none }
+    Fate {
+      member,
+      tilt: run.lot.pose(member).rocking.tilt,
+      verdict: run.verdict(member),
+      was: none,
+    }
   })
 
   if previous is some(before) and is_same_shot(before.run, run) {

@@ -11,7 +11,7 @@ import ./workshop
 pub view ReportView() {
   <div class="result" role="status" aria-label="Result">
     if play.shown_report is some(report) {
-      <h2>"What happened " <small class="muted">{remark(report)}</small></h2>
+      <h2>"{headline(report)} " <small class="muted">{remark(report)}</small></h2>
       <ul>
         for fate in report.fates {
           <FateCard fate={fate} cone={report.run.cones[Int(fate.member)]}/>
@@ -19,6 +19,11 @@ pub view ReportView() {
       </ul>
     }
   </div>
+}
+
+fn headline(report: Report) -> Str {
+  puzzle = setup.puzzle else return "What happened"
+  if puzzle.is_won_by(report.run) { "Solved!" } else { "Not solved" }
 }
 
 fn remark(report: Report) -> Str {

@@ -2,6 +2,7 @@
 // in a set-up starts it that way.
 import ./cone_view { Portrait }
 import ./play
+import ./setup
 import ./workshop
 
 pub fn angle_name(tilt: F64) -> Text {
@@ -26,6 +27,7 @@ pub view Rests() {
             data-tip={
               if @is_picking { "Start {@name} this way" } else { "Put {@name} down this way" }
             }
+            disabled={@is_picking and setup.puzzle is not none}
             aria-pressed={@start.map(it => it == rest.tilt)}
             on.click={play.put_down(workshop.chosen, rest.tilt)}
           >
@@ -35,5 +37,8 @@ pub view Rests() {
         </li>
       }
     </ul>
+    if @is_picking and setup.puzzle is none {
+      <small class="muted">"Press one to pick how {@name} starts."</small>
+    }
   </div>
 }

@@ -7,12 +7,16 @@ import ./ground
 import ./hand { Hand, Thing, slack }
 import ./layout { carried_spot, free_place, lay_out }
 import ./lot { Lot }
+import ./puzzles { Puzzle, shot_of }
 import ./shot { Power, Shot, aim_of, eighths }
 import ./vector { Vector }
 import ./workshop
 
 live saved = storage.slot("shot", Shot.first())
-pub live shot = @saved.value
+
+// While a puzzle is open, its shot stands in for the player's own, and can't be changed.
+pub var puzzle: Puzzle? = none
+pub live shot = if @puzzle is some(puzzle) { shot_of(puzzle) } else { @saved.value }
 
 // The hands that are down, by the browser's id for each pointer. The shot only changes at a drop.
 var hands = Map<Int, Hand>()
@@ -42,6 +46,8 @@ task report_lost_shot {
   toasts.show(notice, kind: :warning, duration: 0s)
 }
 
+pub fn open(puzzle: Puzzle?) { @puzzle = puzzle }
+
 pub fn set_aim(degrees: Int) { @saved.change(it => it.aim = aim_of(degrees)) }
 
 pub fn set_power(power: Power) { @saved.change(it => it.power = power) }
@@ -52,7 +58,8 @@ pub fn pick_rest(member: Member, tilt: F64) {
 
 pub fn start_over() { @saved.set(Shot.first()) }
 
-// A thing that doesn't move changes nothing, even if it's only where it is to keep clear of another.
+// A thing that doesn't move changes nothing, even if it's only where it is to keep clear of
+// another.
 fn put(thing: Thing, goal: Vector) {
   place = free_place(@shot, workshop.cones, thing, goal)
   if place.spot() != @laid_out.spot(thing) { @saved.change(it => it.place(thing) = place) }
@@ -66,6 +73,10 @@ pub fn nudge(thing: Thing, by: Vector) {
 // A thing can only be held by one hand, so a second hand takes it from the first.
 pub fn press(id: Int, point: Vector) {
   pressed = @lot.thing_at(workshop.cones, point)
+  if @puzzle is not none {
+    if pressed is some(:cone(member)) { workshop.choose(member) }
+    return
+  }
 
   // The knob is small on a phone, so it has more slack where that takes no press from a thing.
   reach = knob_radius + if pressed is none { 4.0 * slack } else { 0.0 }

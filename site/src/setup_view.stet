@@ -15,7 +15,12 @@ pub view AimArrow() {
   >
     <path d="M {min(tail, @aim.length)} -14 H {@aim.length} V -72 l 110 72 l -110 72 V 14 H {min(tail, @aim.length)} Z"/>
   </g>
-  <g class="aim-knob" transform="translate({@aim.knob().svg()})" aria-hidden="true">
+  <g
+    class="aim-knob"
+    class.locked={setup.puzzle is not none}
+    transform="translate({@aim.knob().svg()})"
+    aria-hidden="true"
+  >
     <circle r={knob_radius}/>
     <text>"{@aim.power}"</text>
   </g>

@@ -2,6 +2,7 @@
 .aim, .power { display: flex; align-items: center; gap: 0.5rem }
 .aim { flex: 3 1 19rem }
 .power { flex: 1 1 9rem }
+.goal { flex: 1 1 19rem; margin: 0 }
 input { flex: 1; width: 0; min-width: 0 }
 output { font-size: 0.85rem; font-variant-numeric: tabular-nums; white-space: nowrap }
 

@@ -1,7 +1,8 @@
-// The controls for the car's aim and power.
+// The controls for the car's aim and power, and what a puzzle shows in their place.
 import icons { Icon }
 import ./keys { keep_arrows }
 import ./play
+import ./puzzles { Puzzle }
 import ./setup
 import ./shot { Aim, full_power }
 
@@ -57,6 +58,13 @@ pub view ShotSettings() {
       <output>"{@power}"</output>
     </div>
     <button class="small" on.click={start_over()}>"Start over"</button>
+  </div>
+}
+
+pub view PuzzleGoal(puzzle: Puzzle) {
+  <div class="shot">
+    <p class="goal"><b>"{puzzle.title}: "</b>{puzzle.task()}</p>
+    <small class="muted">"{aim_name(setup.shot.aim)}, at power {setup.shot.power}"</small>
   </div>
 }
 

@@ -3,7 +3,8 @@ import icons { Icon }
 import ./lot_view { LotView }
 import ./play
 import ./report_view { ReportView }
-import ./shot_view { ShotSettings }
+import ./setup
+import ./shot_view { PuzzleGoal, ShotSettings }
 import ./sound
 
 pub view Stage() {
@@ -27,7 +28,7 @@ pub view Stage() {
       </button>
     </div>
     if play.phase != :free_play {
-      <ShotSettings/>
+      if setup.puzzle is some(puzzle) { <PuzzleGoal puzzle={puzzle}/> } else { <ShotSettings/> }
       <ReportView/>
     }
   </section>
@@ -46,11 +47,15 @@ view FreePlayButtons() {
 }
 
 view RunButtons() {
-  <button class="primary" on.click={play.go()}><Icon name={icons.play}/>"Go"</button>
+  <button id="go" class="primary" on.click={play.go()}><Icon name={icons.play}/>"Go"</button>
   <button disabled={play.phase != :running} on.click={play.skip()}>"Skip"</button>
   <p class="hints muted">
     <span class.now={play.phase == :setting_up}>
-      "Carry things into place, aim the arrow, and pick each cone’s rest under the bench."
+      if setup.puzzle is none {
+        "Carry things into place, aim the arrow, and pick each cone’s rest under the bench."
+      } else {
+        "This shot can’t be changed, but the cones can, on the bench."
+      }
     </span>
     <span class.now={play.phase == :running}>"Hands off, or the run won’t count!"</span>
     <span class.now={play.phase == :after_run}>
@@ -67,6 +72,8 @@ pub view ModeSwitch() {
     <button aria-pressed={@is_free} on.click={if not @is_free { play.play_freely() }}>
       "Free play"
     </button>
-    <button aria-pressed={not @is_free} on.click={play.set_up()}>"Set up a shot"</button>
+    <button aria-pressed={not @is_free and setup.puzzle is none} on.click={play.open_shot(none)}>
+      "Set up a shot"
+    </button>
   </div>
 }

@@ -1,15 +1,27 @@
-// The dares that the player has won.
+// The dares and the puzzles that the player has won.
 import storage
 import widgets/toasts
 import ./dares { Dare }
+import ./puzzles { Puzzle }
 
 live saved = storage.slot("dares", List<Dare>())
 pub live won = @saved.value
+
+live saved_puzzles = storage.slot("puzzles", List<Puzzle>())
+pub live solved = @saved_puzzles.value
 
 pub fn award(met: [Dare]) {
   for dare in met {
     if @won.has(dare) { continue }
     @saved.change(it => if not it.has(dare) { it.push(dare) })
-    toasts.show("You won a star: {dare.title}!", kind: :success)
+    announce(dare.title)
   }
 }
+
+pub fn award_puzzle(puzzle: Puzzle) {
+  if @solved.has(puzzle) { return }
+  @saved_puzzles.change(it => if not it.has(puzzle) { it.push(puzzle) })
+  announce(puzzle.title)
+}
+
+fn announce(title: Str) { toasts.show("You won a star: {title}!", kind: :success) }
