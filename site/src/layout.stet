@@ -8,7 +8,7 @@ import ./hand
 import ./hand { Thing }
 import ./lot { Lot }
 import ./pose { Pose }
-import ./rocking { Rocking }
+import ./rocking { Rocking, is_resting_mark }
 import ./shot { Place, Shot }
 import ./vector { Vector }
 
@@ -98,8 +98,22 @@ fn arrange(shot: Shot, cones: [Cone], things: [Thing]) -> List<Piece> {
   placed
 }
 
+// All eight cones are still, and each is on one of its own resting marks.
+pub spec fn are_on_marks(poses: [Pose], cones: [Cone]) -> Bool {
+  poses.size == 8
+    and (every i in 0..8 {
+      poses[i].is_still()
+        and poses[i].rocking.spin == 0.0
+        and poses[i].climb == 0.0
+        and is_resting_mark(cones[i], poses[i].rocking.tilt)
+    })
+}
+
 // The lot as a run begins, before the car sets off.
 pub fn lay_out(shot: Shot, cones: [Cone]) -> Lot {
+  require cones.size == 8
+  claim are_on_marks(result.poses, cones)
+
   var lot = Lot {
     poses: Member.all.map(member => Piece(shot, cones, :cone(member)).pose()),
     car: Piece(shot, cones, :car).car(),

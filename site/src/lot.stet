@@ -130,6 +130,7 @@ pub fn Lot.advance(edit self, cones: [Cone], seconds: F64) {
   // However hard things are hit or pulled, nothing leaves the lot.
   spec began_inside = cones.size == old @poses.size and not (old self).has_strays()
   claim if began_inside { not @has_strays() }
+  claim @poses.size == old @poses.size
 
   for edit bonk in @bonks { bonk.age += seconds }
   @bonks.retain(bonk => bonk.age < bonk_seconds)

@@ -34,7 +34,7 @@ fn Rocking.energy(self, cone: Cone) -> F64 {
   gravity * lift.height + inertia(cone, lift) * @spin * @spin / 2.0
 }
 
-spec fn is_resting_mark(cone: Cone, tilt: F64) -> Bool {
+pub spec fn is_resting_mark(cone: Cone, tilt: F64) -> Bool {
   any mark in cone.marks { mark.kind == :stable and identical(mark.tilt, tilt) }
 }
 

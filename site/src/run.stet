@@ -3,7 +3,7 @@
 import ./cast { Member }
 import ./cone { Cone }
 import ./dares { Dare, met_in_lot }
-import ./layout { lay_out }
+import ./layout { are_on_marks, lay_out }
 import ./lot { Lot }
 import ./rocking { tick }
 import ./shot { Shot, full_power }
@@ -21,8 +21,19 @@ pub type Run {
   // The dares that it has met so far.
   pub readonly dares: List<Dare> = [],
 }
+  claim @lot.poses.size == 8 and @start.poses.size == 8 and @was_ever_down.size == 8
+  // No moment at which a cone is down goes unnoticed.
+  claim every i in 0..8 {
+    if is_down(@start, i) or is_down(@lot, i) { @was_ever_down[i] }
+  }
+
+spec fn is_down(lot: Lot, i: Int) -> Bool { lot.poses[i].rocking.tilt.abs().to_degrees() > 65.0 }
 
 pub fn Run.new(shot: Shot, cones: [Cone]) -> Run {
+  require cones.size == 8
+  claim are_on_marks(result.lot.poses, cones) and identical(result.start, result.lot)
+  claim every i in 0..8 { result.was_ever_down[i] == is_down(result.start, i) }
+
   var lot = lay_out(shot, cones)
   lot.car.shove(Vector { x: 1.0 }.turned(shot.heading()), share: F64(shot.power) / F64(full_power))
   was_ever_down = lot.poses.map(it => is_lying(it.rocking.tilt))
@@ -36,6 +47,11 @@ pub fn Run.is_of(self, shot: Shot, cones: [Cone]) -> Bool {
 pub fn Run.is_over(self) -> Bool { @lot.is_still() }
 
 pub fn Run.step(edit self) {
+  claim identical(@start, old @start)
+  claim every i in 0..8 {
+    @was_ever_down[i] == ((old @was_ever_down)[i] or is_down(@lot, i))
+  }
+
   if @is_over() { return }
   @lot.advance(@cones, tick)
   for i, pose in @lot.poses {
@@ -57,6 +73,12 @@ pub fn Run.earned_in(self, lot: Lot) -> List<Dare> {
 }
 
 pub fn Run.verdict(self, member: Member) -> Verdict {
+  spec i = Int(member)
+  claim (result == :stayed_up) == not @was_ever_down[i]
+  claim (result == :got_back_up) == (@was_ever_down[i] and not is_down(@lot, i))
+  claim (result == :knocked_down) == (is_down(@lot, i) and not is_down(@start, i))
+  claim (result == :still_down) == (is_down(@lot, i) and is_down(@start, i))
+
   judge(
     is_lying(@start.pose(member).rocking.tilt),
     @was_ever_down[Int(member)],

@@ -5,6 +5,7 @@ import ./car { Car }
 import ./cast { Member }
 import ./cone { Cone }
 import ./hand { Thing }
+import ./rocking { is_resting_mark }
 import ./vector { Vector }
 
 // In degrees from the right. It's positive away from the player.
@@ -69,6 +70,8 @@ pub fn Shot.with_rests_picked(take self, cones: [Cone]) -> Shot {
 // The tilt of the resting mark that's nearest to the wished one, either way round. A tie goes to
 // the one nearer upright, and then to the right.
 pub fn Stand.starting_tilt(self, cone: Cone) -> F64 {
+  claim is_resting_mark(cone, result)
+
   wish = @wished_rest(cone)
   nearest = cone.rests().min_by(mark => {
     rest = eighths(mark.tilt)

@@ -1,10 +1,10 @@
 // What became of a cone in a run.
 
-pub table Verdict | title: Str | as_goal: Str {
-  stayed_up       | "Stayed up" | "must stay up"
-  got_back_up     | "Got back up" | "must get back up"
+pub table Verdict | title: Str     | as_goal: Str {
+  stayed_up       | "Stayed up"    | "must stay up"
+  got_back_up     | "Got back up"  | "must get back up"
   knocked_down    | "Knocked down" | "must be knocked down"
-  still_down      | "Still down" | "must still be down"
+  still_down      | "Still down"   | "must still be down"
 }
 
 pub table judge(began_down: Bool, was_ever_down: Bool, ends_down: Bool) -> Verdict {
