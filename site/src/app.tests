@@ -69,3 +69,13 @@ test "random clicks and keys never break the page" {
   tab.run_random_steps(80)
   expect tab.count(css(".cone")) == 8
 }
+
+test "random clicks and keys never break a shot" {
+  set_time_limit(120s)
+  tab = open_tab("/")
+  tab.set_frame_rate(10)
+  tab.click(each("Set up a shot", "Try Timber"))
+  tab.click("Go")
+  tab.run_random_steps(60)
+  expect tab.count(css(".cone")) == 8
+}

@@ -1,6 +1,6 @@
 import ./cast { first_design }
 import ./design { Design }
-import ./recipes { Crowd, cones_with, first_cones }
+import ./recipes { Crowd, Recipe, cones_with, first_cones }
 import ./shot { Place, eighths }
 
 const five_back = Shot { ..Shot.first(), aim: 5 }
@@ -65,9 +65,15 @@ fn plain_verdict(tilts: [F64]) -> Verdict {
   if downs[0] { :still_down } else { :knocked_down }
 }
 
-test "any run ends on resting marks, and its verdicts are true of every moment" (crowd: Crowd) {
+test "any run ends on resting marks, and its verdicts are true of every moment" (
+  crowd: Crowd,
+  recipe: Recipe,
+) {
   set_time_limit(120s)
-  cones = crowd.designs.map(it => Cone(it))
+  var cones = crowd.designs.map(it => Cone(it))
+
+  // A cone on the brink of a new mark is the slowest to stop.
+  cones[0] = recipe.cone()
   var run = Run(crowd.shot(), cones)
   var lot = copy run.lot
   var moments: List<List<F64>> = [lot.poses.map(it => it.rocking.tilt.to_degrees())]
