@@ -2,7 +2,8 @@
 
 A parking lot of eight roly-poly traffic cones, and a toy car to shove through them. Bend a cone's
 base or slide its hidden weight, and the page works out the angles at which it can rest and marks
-them on its rim. Some cones snap upright, some sway lazily and some prefer lying down.
+them on its rim. Some cones snap upright, some sway lazily and some prefer lying down. Set up a
+shot, change a cone, and try the very same shot again.
 
 It's HTML and SVG, written in Stet. Stet's pages are experimental, and this one has only been tried
 in Chromium.
@@ -25,7 +26,7 @@ a sixth is one.
 - **A cone.** Tap it to poke it, pull it over by its top, or carry it by its base. Several fingers
   can each hold one. Touching a cone, or its tile, puts it on the bench.
   The keyboard can poke a cone to the right, put it down on a rest or hit it with the car. It can't
-  carry one, pull it over or poke it to the left.
+  pull one over or poke it to the left, and it only carries one in a set-up.
 - **The bench.** Drag the white knobs and the gray weight, or Tab to one and use the arrow keys,
   with Shift for larger steps. With *Mirror* on, a knob takes its twin along. Green dots are resting
   marks, and red triangles are tipping points. Ctrl+Z undoes a change. A touch or a key that doesn't
@@ -51,18 +52,20 @@ Hits are silent until the page has had a click, a finished tap or a key press.
 The page opens in free play. *Set up a shot* puts that lot aside, and *Free play* brings it back as
 it was left. Nothing in free play changes the shot.
 
-- **Setting up** holds the lot still. Carry a cone or the car, or Tab to one and use the arrow keys,
-  with Shift for larger steps. Places are 5 mm apart. A thing that's let go on another, or past an
-  edge, takes the nearest free place. The list under the bench picks a cone's starting rest, and
-  until one is picked, the cone starts on whichever rest is its lowest.
+- **Setting up** holds the lot still, so *Poke* is off. Carry a cone or the car, or Tab to one and
+  use the arrow keys, with Shift for larger steps. Places are 5 mm apart. A thing that's let go on
+  another, or past an edge, takes the nearest free place. As in a collision, a cone takes up the
+  circle under its brim. The list under the bench picks a cone's starting rest, and until one is
+  picked, the cone starts on whichever rest is its lowest.
 - **The arrow** shows the aim, in whole degrees, and the power, in tenths of Shove's speed. Drag its
-  head, or use the sliders. *Start over* brings back the first shot. Undo is only for designs.
+  knob, or use the sliders. *Start over* brings back the first shot. Undo is only for designs.
 - **A run** starts from the set-up at *Go*, and ends when everything is still. *Skip* jumps there.
   Pushing, carrying, putting down or driving anything calls it off, with no result. After that, or
   after the end, the lot can be played with as in free play, until *Set up again*. A change of
   design or shot calls a run off too, and brings back the set-up.
-- **The result** shows each cone on its last rest, and stays until the next *Go*. If the previous
-  finished run was of the same shot, each verdict that changed stands out and says what it was.
+- **The result** shows each cone on its last rest. It stays until the next *Go*, or until a puzzle
+  is opened or left. If the previous finished run was of the same shot, each verdict that changed
+  stands out and says what it was. Picking the rest that a cone started on anyway isn't a new shot.
   - *Stayed up:* it was never down.
   - *Got back up:* it was down at some moment, however brief, and isn't at the end.
   - *Knocked down:* it's down at the end, and wasn't at the start.
@@ -71,9 +74,9 @@ it was left. Nothing in free play changes the shot.
   resting mark, either way round. A tie goes to the one nearer upright, and then to the right.
 - **Things that have come to overlap,** by reshaping, a new rest or the car's turning, start moved
   apart. The car stays, and so does the cone that's further back, or else further left. The other
-  starts at the nearest free place.
+  starts at the nearest free place, as does a cone whose tip would be past an edge.
 - **Puzzles** are three shots that can't be changed, each with a goal and a star. They use the
-  player's designs, and only a finished run wins one.
+  player's designs, and only a finished run of the puzzle itself wins one.
 - **Dares** can be won in a run, but not one that the set-up already meets. The four that are about
   a design are won at the bench, as soon as it's made.
 
@@ -83,7 +86,7 @@ The browser keeps the designs, the shot, the stars and the sound setting, and ta
 other. It doesn't keep results, or where things are in free play.
 
 A saved shot that can't be read goes back to the first shot, with a notice, and costs no design or
-star.
+star. The next change to the shot copies the old text to the key `shot.unread`.
 
 A saved cone that can't be read goes back to its first design, and a notice names it. If nothing of
 the saved designs can be read, as when the text isn't JSON, all go back, and one notice says so. The
@@ -139,6 +142,13 @@ Two rules of the motion are proved too, in `rocking.stet` and `lot.stet`:
 So is rule 5, in `temper.stet`: two designs that are mirror images get exactly the same sway time
 and temper. That doesn't show that the time or the temper is right.
 
+Rules 10 and 11 are proved for any shot and any eight cones, in `layout.stet` and `run.stet`:
+
+- A run starts with every cone still, at the angle of one of its own resting marks.
+- After every tick, a run has noted just those cones that have been down, at the start or at the end
+  of a tick. Each verdict is the one that its definition gives for that note, the first tilt and the
+  latest. That the page shows those verdicts, and only once the run is over, is tested.
+
 **The proofs stop** at the heights and the angles. They show that the heights were measured from the
 outline and center of weight that the cone carries, but not that those fit its design, or that the
 measuring is right. They don't reach the views, or show that a cone ever stops, that it leaves a
@@ -164,6 +174,13 @@ rest that reshaping has taken away, or that a position stays a number.
 - Rule 7, to 0.5°, by mirroring the whole lot. The pushes are generated, at several angles and
   speeds, beside the edges, and with a neighbor that's hit at the same time.
 - Rule 8, on every rest of generated cones, for each kind of push from each side.
+- Rule 9, in the page, at several frame rates, hidden, skipped and after free play. A run only moves
+  in ticks of 1/240 of a second, and frames only decide how many are shown at a time. It hasn't been
+  compared between browsers, whose sines may differ in the last digit.
+- On generated shots and designs: a run ends, a cone starts on the nearest of its marks, and things
+  start apart and inside the edges.
+- What calls a run off, which verdicts stand out, and saving the shot.
+- The first designs lose each puzzle, and a few presses at the bench win it.
 - The graph's marks don't cover the other kind or its words, and each rest's name takes one line.
 - The sway times, the graph, the dares, the gestures, Undo and saving.
 - Knocks aren't saved up before the first tap, and play after it. `test/sound.py` checks that in
@@ -191,10 +208,12 @@ It's all in `site/src`.
 | A cone's shape and weight | `design`, `editing`, `outline`, `curve`, `polygon`, `cone`, `temper` |
 | Motion | `rocking`, `pose`, `car`, `bumps`, `hand`, `ground`, `lot` |
 | The first cones, the dares and what's saved | `cast`, `dares`, `garage` |
-| State | `workshop`, `play`, `stars`, `sound` |
+| Shots | `shot`, `layout`, `aiming`, `run`, `verdict`, `report`, `puzzles` |
+| State | `workshop`, `setup`, `play`, `stars`, `sound` |
 | Views | `app`, `scenery` and each `_view` |
 
-It uses Stet's look, icons, toasts, tooltips, shortcuts and undo. It leaves two parts that might
-have fitted. The row of cones isn't widgets/tabs, which would take the arrow keys from the car
-whenever a cone had just been chosen. Dragging isn't extra/gestures, which joins several fingers
-into one motion, where here each holds its own thing.
+It uses Stet's look, icons, toasts, tooltips, shortcuts and undo. It leaves three parts that might
+have fitted. The row of cones and the switch to shots aren't widgets/tabs, which would take the
+arrow keys from the car whenever one had just been pressed. Dragging isn't extra/gestures, which
+joins several fingers into one motion, where here each holds its own thing. The result isn't
+extra/data_table, since it's a row of pictures in the tiles' order, with nothing to sort or search.
