@@ -32,6 +32,7 @@ spec fn is_down(lot: Lot, i: Int) -> Bool { lot.poses[i].rocking.tilt.abs().to_d
 pub fn Run.new(shot: Shot, cones: [Cone]) -> Run {
   require cones.size == 8
   claim are_on_marks(result.lot.poses, cones) and identical(result.start, result.lot)
+  claim identical(result.cones[..], cones)
   claim every i in 0..8 { result.was_ever_down[i] == is_down(result.start, i) }
 
   var lot = lay_out(shot, cones)
@@ -46,8 +47,16 @@ pub fn Run.is_of(self, shot: Shot, cones: [Cone]) -> Bool {
 
 pub fn Run.is_over(self) -> Bool { @lot.is_still() }
 
+spec fn one_tick_later(lot: Lot, cones: [Cone]) -> Lot {
+  var later = lot
+  later.advance(cones, tick)
+  later
+}
+
 pub fn Run.step(edit self) {
-  claim identical(@start, old @start)
+  // A longer step could pass over a moment at which a cone is down.
+  claim if not old @is_over() { identical(@lot, one_tick_later(old @lot, old @cones)) }
+  claim identical(@start, old @start) and identical(@cones, old @cones)
   claim every i in 0..8 {
     @was_ever_down[i] == ((old @was_ever_down)[i] or is_down(@lot, i))
   }
