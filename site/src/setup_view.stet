@@ -8,12 +8,15 @@ import ./setup
 
 pub view AimArrow() {
   live aim = setup.arrow
+  live from = min(tail, @aim.length)
+  live degrees = @aim.heading.to_degrees().to_fixed(2)
 
-  <g
-    class="arrow"
-    transform="translate({ground.to_picture(@aim.car).svg()}) scale(1 {ground.squash}) rotate({@aim.heading.to_degrees().to_fixed(2)})"
-  >
-    <path d="M {min(tail, @aim.length)} -14 H {@aim.length} V -72 l 110 72 l -110 72 V 14 H {min(tail, @aim.length)} Z"/>
+  <g transform="translate({ground.to_picture(@aim.car).svg()}) scale(1 {ground.squash})">
+    <path
+      class="arrow"
+      transform="rotate({@degrees})"
+      d="M {@from} -14 H {@aim.length} V -72 l 110 72 l -110 72 V 14 H {@from} Z"
+    />
   </g>
   <g
     class="aim-knob"

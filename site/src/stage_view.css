@@ -5,6 +5,7 @@ p { flex: 1 1 10rem; margin: 0 0.375rem; font-size: 0.8rem; line-height: 1.3 }
 
 /* The hints share one box, or the bench would jump under a finger as one took another's place. */
 .hints { display: grid; align-items: center }
+@media (width >= 40rem) { .hints { flex-basis: 6rem } }
 .hints span { grid-area: 1 / 1 }
 .hints span:not(.now) { visibility: hidden }
 
