@@ -12,12 +12,6 @@ in Chromium.
     stet test
     stet prove
 
-## A question for the owner
-
-Should a run win a dare that its set-up already meets? Dares aren't won "by setting up", so for now
-it doesn't: laying six cones down and pressing *Go* is no Strike. Laying five down and knocking over
-a sixth is one.
-
 ## Playing
 
 - **The car.** Press *Shove the car*, drag it, press the asphalt to call it, or use the arrow keys.
@@ -47,6 +41,18 @@ a sixth is one.
 
 Hits are silent until the page has had a click, a finished tap or a key press.
 
+## The horn
+
+*Honk*, or each press of H without Ctrl, Alt or Meta, beeps if *Sound* is on and shows "Beep!" by
+the car. It works at any time, and doesn't call a run off, clear a result or choose a cone.
+
+- **A fright.** Each cone whose spot is 400 mm or less from the car's middle, along the ground,
+  looks startled for 0.7 seconds and hops 30 mm. One that's held, or already in the air, looks
+  startled but doesn't hop.
+- **The hop is only for show.** A cone goes on rocking, sliding and being hit just as it would have,
+  so no honk can change how a run ends (rule 9), or win a dare or a puzzle.
+- **A honk is cut short** when the lot is swapped for another, as by *Go*, *Skip* or *Tidy up*.
+
 ## Shots
 
 The page opens in free play. *Set up a shot* puts that lot aside, and *Free play* brings it back as
@@ -70,15 +76,18 @@ it was left. Nothing in free play changes the shot.
   - *Got back up:* it was down at some moment, however brief, and isn't at the end.
   - *Knocked down:* it's down at the end, and wasn't at the start.
   - *Still down:* it's down at both.
+- **Each verdict has a look of its own,** and one that has changed stands out more than any of them.
 - **Reshaping** never changes the shot. A cone whose picked rest has gone starts on the nearest
   resting mark, either way round. A tie goes to the one nearer upright, and then to the right.
 - **Things that have come to overlap,** by reshaping, a new rest or the car's turning, start moved
   apart. The car stays, and so does the cone that's further back, or else further left. The other
   starts at the nearest free place, as does a cone whose tip would be past an edge.
 - **Puzzles** are three shots that can't be changed, each with a goal and a star. They use the
-  player's designs, and only a finished run of the puzzle itself wins one.
-- **Dares** can be won in a run, but not one that the set-up already meets. The four that are about
-  a design are won at the bench, as soon as it's made.
+  player's designs, and only a finished run of the puzzle itself wins one. In its result, each cone
+  that the goal names says whether it did its part, and if it didn't, what it must do.
+- **Dares** can be won in a run, but not one that the set-up already meets. So laying six cones down
+  and pressing *Go* is no Strike, but laying five down and knocking over a sixth is. The four that
+  are about a design are won at the bench, as soon as it's made.
 
 ## What's saved
 
@@ -113,6 +122,8 @@ the old text to the key `cones.unread`.
    before.
 10. Every cone starts a run at rest on one of its own resting marks.
 11. Every verdict is true of the run that was played.
+12. A honk frightens no cone that's over 400 mm from the car.
+13. A honk never changes a design or the shot.
 
 The page measures how high the center of weight is at every quarter of a degree of a full turn, to
 1e-12 mm. The marks, the graph and the rocking all come from that one list of heights.
