@@ -54,6 +54,10 @@ pub fn Lot.is_still(self) -> Bool {
     and @poses.all(it => it.is_still())
 }
 
+pub fn Lot.is_held(self, member: Member) -> Bool {
+  @hands.any((_, hand) => hand.holds == :cone(member))
+}
+
 // A cone that has been reshaped may not be able to rest where it was. Any other settles at once.
 pub fn Lot.wake_cones(edit self) {
   for edit pose in @poses { pose.rocking.is_at_rest = false }

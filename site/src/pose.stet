@@ -44,8 +44,10 @@ pub fn Pose.toss(edit self, speed: F64) {
   if @hop == 0.0 and speed > 150.0 { @climb = speed }
 }
 
+pub fn Pose.is_in_air(self) -> Bool { @hop > 0.0 or @climb > 0.0 }
+
 pub fn Pose.advance(edit self, cone: Cone, seconds: F64) {
-  if @hop > 0.0 or @climb > 0.0 {
+  if @is_in_air() {
     @fly(seconds)
   } else {
     @rocking.roll(cone, seconds)
