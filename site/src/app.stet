@@ -8,11 +8,13 @@ import ./stage_view { ModeSwitch, Stage }
 import ./workshop
 import ./workshop_view { WorkshopView }
 
-type Command = undo | redo
+type Command = undo | redo | honk
 
 const commands = [
   shortcuts.Command { id: Command.undo, label: "Undo", keys: "mod+z" },
   shortcuts.Command { id: Command.redo, label: "Redo", keys: "mod+shift+z" },
+  shortcuts.Command { id: Command.honk, label: "Honk", keys: "h" },
+  shortcuts.Command { id: Command.honk, label: "Honk", keys: "shift+h" },
 ]
 
 var listener = shortcuts.Listener()
@@ -21,6 +23,7 @@ fn press_key(event: KeyEvent) {
   match @listener.press(event, commands) {
     some(:undo) => workshop.step_back()
     some(:redo) => workshop.step_forward()
+    some(:honk) => if not event.repeat { play.honk() }
     none => play.hold_key(event)
   }
 }

@@ -6,6 +6,18 @@
 .burst { stroke: #ffe86b; stroke-width: 8; stroke-linecap: round; pointer-events: none }
 .snore { fill: none; stroke: white; stroke-width: 5; stroke-linecap: round; stroke-linejoin: round }
 
+.beep {
+  fill: #ffe86b;
+  stroke: var(--ink);
+  stroke-width: 12;
+  stroke-linejoin: round;
+  paint-order: stroke;
+  font-size: 64px;
+  font-weight: 800;
+  text-anchor: middle;
+  pointer-events: none;
+}
+
 @media (prefers-reduced-motion: no-preference) {
   .snore { animation: drift-up 1.2s ease-out }
 }

@@ -2,8 +2,9 @@
 import ./car_view { CarView }
 import ./cast { Member }
 import ./cone { Cone }
-import ./cone_view { Face, RestingMarks, Shell, XRay, mood }
+import ./cone_view { Face, Mood, RestingMarks, Shell, XRay, mood }
 import ./ground
+import ./horn { honk_seconds }
 import ./lot { Bonk, bonk_seconds }
 import ./play
 import ./pose { Pose }
@@ -43,7 +44,15 @@ pub view LotView(shows_weights: Bool) {
       <AimArrow/>
       if setup.puzzle is none { <Handles/> }
     }
+    if not play.horn.is_quiet() { <Beep/> }
   </svg>
+}
+
+view Beep() {
+  live progress = 1.0 - play.horn.beep_left / honk_seconds
+  live place = ground.to_picture(play.lot.car.spot) - Vector { y: 135.0 + 25.0 * @progress }
+
+  <text class="beep" transform="translate({@place.svg()}) rotate(-8)">"Beep!"</text>
 }
 
 view Burst(bonk: Bonk) {
@@ -83,8 +92,8 @@ view Shadow(member: Member) {
 
 view ParkedCone(member: Member, shows_weight: Bool) {
   live cone = workshop.cones[Int(member)]
-  live pose = play.lot.pose(member)
-  live feeling = mood(@pose.rocking)
+  live pose = play.drawn_lot.pose(member)
+  live feeling = if play.horn.has_startled(member) { Mood.startled } else { mood(@pose.rocking) }
 
   <g class="cone" data-cone={member.name} transform={placement(@cone, @pose)}>
     <Shell outline={@cone.outline} color={member.color}/>

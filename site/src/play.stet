@@ -1,6 +1,7 @@
 // The lot as it is now, and the loops that move it.
 import ./cast { Member }
 import ./dares { met_in_lot }
+import ./horn { Horn }
 import ./keys { arrow }
 import ./lot { Lot }
 import ./puzzles { Puzzle }
@@ -38,6 +39,9 @@ pub live lot = match @phase {
   :setting_up => setup.lot
   :running => @run?.lot else panic("Go makes a run")
 }
+
+pub var horn = Horn()
+pub live drawn_lot = @horn.lift_cones(@lot)
 
 fn seconds_between(last_frame: F64, now: F64) -> F64 {
   min(now - last_frame, longest_frame_ms) / 1000.0
@@ -79,6 +83,17 @@ task play_run {
   }
 }
 
+task play_honk {
+  run while not @horn.is_quiet()
+
+  var last_frame = await Window.next_frame()
+  loop {
+    now = await Window.next_frame()
+    @horn.advance(seconds_between(last_frame, now))
+    last_frame = now
+  }
+}
+
 fn follow_run() {
   if @run is some(run) {
     stars.award(run.dares)
@@ -112,6 +127,7 @@ task follow_workshop {
 
 fn enter(phase: Phase) {
   let_go()
+  hush()
   if @phase == :free_play { @put_aside = @loose }
   @phase = phase
   @run = none
@@ -140,6 +156,7 @@ pub fn go() {
 
 pub fn skip() {
   if @phase != :running { return }
+  hush()
   if edit @run is some(run) { run.skip_to_end() }
   follow_run()
 }
@@ -185,9 +202,17 @@ pub fn put_down(member: Member, tilt: F64) {
   @loose.pose(member).rocking = Rocking { tilt }
 }
 
-pub fn tidy_up() { @loose = Lot { ..Lot(), steering: @loose.steering } }
+pub fn tidy_up() {
+  hush()
+  @loose = Lot { ..Lot(), steering: @loose.steering }
+}
 
 pub fn shove_car() { @loose.shove_car() }
+
+pub fn honk() { @horn.honk(@lot) }
+
+// A fright mustn't follow a cone into another lot, where it may be far from the car.
+fn hush() { @horn = Horn() }
 
 pub fn hold_key(event: KeyEvent) {
   if arrow(event.key) is none or event.alt or event.ctrl or event.meta { return }

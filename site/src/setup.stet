@@ -30,6 +30,7 @@ pub live lot = with_things_carried(@laid_out)
 pub live arrow = Arrow(@shot, @lot.car.spot)
 
 fn with_things_carried(take lot: Lot) -> Lot {
+  lot.hands = @hands
   for _, hand in @hands {
     if hand.has_moved {
       lot.spot(hand.holds) = carried_spot(@shot, workshop.cones, hand.holds, hand.goal())

@@ -14,6 +14,9 @@ pub view Stage() {
     <LotView shows_weights={@shows_weights}/>
     <div class="toolbar">
       if play.phase == :free_play { <FreePlayButtons/> } else { <RunButtons/> }
+      <button aria-keyshortcuts="H" data-tip="Or press H" on.click={play.honk()}>
+        <Icon name={icons.megaphone}/>"Honk"
+      </button>
       <button aria-pressed={@shows_weights} on.click={@shows_weights = not @shows_weights}>
         "X-ray"
       </button>
