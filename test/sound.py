@@ -1,12 +1,12 @@
 #!/usr/bin/env python3
-"""Checks that no knock is saved up while the browser won't allow sound.
+"""Checks that no knock is saved up while the browser won't allow sound, and that a honk beeps.
 
 A finger that's still down doesn't count as a tap, and tones that are started before one all play
 at once after it. A page test can't see that, so this drives Chromium through its debugging pipe.
 """
 import functools, http.server, json, os, shutil, subprocess, sys, tempfile, threading, time
 
-# Runs before the page does, and notes each tone and each frame that shows a hit.
+# Runs before the page does, and notes each tone and each frame that shows a hit or a beep.
 SPY = """
   const tones = [], start = OscillatorNode.prototype.start
   OscillatorNode.prototype.start = function (time) {
@@ -14,9 +14,11 @@ SPY = """
     start.call(this, time)
   }
 
-  let hasShownHit = false
-  new MutationObserver(() => { hasShownHit ||= !!document.querySelector(".burst") })
-    .observe(document, { childList: true, subtree: true })
+  let hasShownHit = false, hasShownBeep = false
+  new MutationObserver(() => {
+    hasShownHit ||= !!document.querySelector(".burst")
+    hasShownBeep ||= !!document.querySelector(".beep")
+  }).observe(document, { childList: true, subtree: true })
 """
 
 
@@ -68,19 +70,26 @@ class Tab:
     def lift(self):
         self.call("Input.dispatchTouchEvent", type="touchEnd", touchPoints=[])
 
+    def tap(self, selector):
+        self.touch("touchStart", selector)
+        self.lift()
+
+    def press(self, key):
+        for kind in ["keyDown", "keyUp"]:
+            self.call("Input.dispatchKeyEvent", type=kind, key=key)
+
     def close(self):
         self.session = {}
         self.call("Browser.close")
         self.process.wait()
 
 
-def check(tab, address):
-    tab.call("Page.enable")
-    tab.call("Emulation.setTouchEmulationEnabled", enabled=True)
-    tab.call("Page.addScriptToEvaluateOnNewDocument", source=SPY)
+def open_page(tab, address):
     tab.call("Page.navigate", url=address)
-    tab.wait_for("!!document.querySelector('.car')")
+    tab.wait_for(f"location.href == '{address}' && !!document.querySelector('.car')")
 
+
+def check_knocks(tab):
     tab.touch("touchStart", ".car")
     tab.touch("touchMove", "[data-cone=bumble]")
     tab.wait_for("hasShownHit")
@@ -88,9 +97,27 @@ def check(tab, address):
     assert waiting == 0, f"tones waiting for the first tap: {waiting}"
     tab.lift()
 
-    tab.touch("touchStart", ".toolbar .primary")
-    tab.lift()
+    tab.tap(".toolbar .primary")
     tab.wait_for("tones.some(tone => tone.context.currentTime > 0)")
+
+
+# Nothing is hit here, so every tone is one of a beep's two.
+def check_horn(tab):
+    def expect_honk(tones_so_far):
+        tab.wait_for("hasShownBeep && !document.querySelector('.beep')")
+        tab.value("hasShownBeep = false")
+        assert tab.value("tones.length") == tones_so_far, tab.value("tones.length")
+
+    tab.press("h")
+    expect_honk(2)
+    tab.wait_for("tones[0].context.currentTime > 0")
+    tab.tap("[aria-keyshortcuts=H]")
+    expect_honk(4)
+
+    tab.tap("[aria-label=Sound]")
+    tab.wait_for("!!document.querySelector('[aria-label=Sound][aria-pressed=false]')")
+    tab.press("h")
+    expect_honk(4)
 
 
 chromium = os.environ.get("CHROME_PATH") or shutil.which("chromium")
@@ -105,6 +132,11 @@ threading.Thread(target=server.serve_forever, daemon=True).start()
 with tempfile.TemporaryDirectory(ignore_cleanup_errors=True) as profile:
     tab = Tab(chromium, profile)
     try:
-        check(tab, f"http://127.0.0.1:{server.server_port}")
+        tab.call("Page.enable")
+        tab.call("Emulation.setTouchEmulationEnabled", enabled=True)
+        tab.call("Page.addScriptToEvaluateOnNewDocument", source=SPY)
+        for check in [check_knocks, check_horn]:
+            open_page(tab, f"http://127.0.0.1:{server.server_port}/?{check.__name__}")
+            check(tab)
     finally:
         tab.close()

@@ -209,7 +209,10 @@ pub fn tidy_up() {
 
 pub fn shove_car() { @loose.shove_car() }
 
-pub fn honk() { @horn.honk(@lot) }
+pub fn honk() {
+  @horn.honk(@lot)
+  sound.beep()
+}
 
 // A fright mustn't follow a cone into another lot, where it may be far from the car.
 fn hush() { @horn = Horn() }

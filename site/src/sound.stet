@@ -1,11 +1,11 @@
-// The hollow knock of a plastic cone.
+// The hollow knock of a plastic cone, and the car's horn.
 import browser
 import storage
 
 live muting = storage.slot("muted", false)
 pub live is_muted = @muting.value
 
-// A browser allows sound only after a click or a key press, so this is made for the first knock.
+// A browser allows sound only after a click or a key press, so this is made for the first sound.
 var audio: AudioContext? = none
 
 pub fn toggle() { @muting.set(not @is_muted) }
@@ -17,11 +17,16 @@ fn is_allowed() -> Bool {
   not can_tell or window.navigator.user_activation.has_been_active
 }
 
+// It's none while the page has to be silent.
+fn speaker() -> AudioContext? {
+  if @is_muted or not is_allowed() { return none }
+  if @audio is none and window.supports("AudioContext") { @audio = AudioContext() }
+  @audio
+}
+
 // `loudness` runs from 0 to 1.
 pub fn knock(hertz: F64, loudness: F64) {
-  if @is_muted or not is_allowed() { return }
-  if @audio is none and window.supports("AudioContext") { @audio = AudioContext() }
-  context = @audio else return
+  context = speaker() else return
   now = context.current_time
   tone = OscillatorNode(context, type: :triangle)
   tone.frequency.set_value_at_time(hertz * 1.6, now)
@@ -33,4 +38,22 @@ pub fn knock(hertz: F64, loudness: F64) {
   volume.connect(context.destination)
   tone.start(now)
   tone.stop(now + 0.22)
+}
+
+// Like a real horn, it's two reedy notes a third apart. It swells and fades so as not to click.
+pub fn beep() {
+  context = speaker() else return
+  now = context.current_time
+  volume = GainNode(context)
+  volume.gain.set_value_at_time(0.0, now)
+  volume.gain.linear_ramp_to_value_at_time(0.04, now + 0.01)
+  volume.gain.set_value_at_time(0.04, now + 0.2)
+  volume.gain.linear_ramp_to_value_at_time(0.0, now + 0.25)
+  volume.connect(context.destination)
+  for hertz in [440.0, 554.0] {
+    tone = OscillatorNode(context, frequency: hertz, type: :square)
+    tone.connect(volume)
+    tone.start(now)
+    tone.stop(now + 0.25)
+  }
 }
