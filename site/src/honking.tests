@@ -1,6 +1,6 @@
 // The horn, as it's used in the page.
 import test_tabs { BrowserTab, css, open_tab, wait }
-import ./cast { Member }
+import ./cast { Member, first_design }
 import ./helpers {
   car, hub, numbers, open_five_back, open_still_lot, point_in_lot, scene, skip_a_run, tilt,
   verdicts, watch_to_end,
@@ -211,4 +211,15 @@ test "the buttons under the lot stay on one row, from a phone's width up" {
     tab.resize(320, 740)
     expect not tab.overflows_horizontally(css("html, .toolbar, .toolbar button"))
   }
+}
+
+test "a press on the tip of a hopping cone takes that cone" {
+  set_time_limit(120s)
+  tab = if each(true, false) { open_quiet_lot() } else { open_set_up() }
+  tab.press_in("Tilly", "enter")
+  tab.press("h")
+  wait(130ms)
+  point_in_lot(tab, hub(tab, "pip") - Vector { y: F64(first_design(:pip).height) })
+  tab.pointer_down()
+  expect tab.attribute("Pip", "aria-pressed") == "true"
 }

@@ -73,7 +73,7 @@ test "more honks don't lift a hopping cone, but one that has landed hops again" 
 test "a cone that's held, or that a hit has tossed, is startled but doesn't hop" {
   var lot = first_lot
   match each("held", "taking off", "falling") {
-    "held" => lot.press(first_cones, 1, lot.pose(:pip).hub(first_cones[0]))
+    "held" => lot.press(1, lot.hand_at(first_cones, lot.pose(:pip).hub(first_cones[0])))
     "taking off" => lot.pose(:pip).toss(200.0)
     else => lot.pose(:pip).hop = 2.0
   }
@@ -84,8 +84,8 @@ test "a cone that's held, or that a hit has tossed, is startled but doesn't hop"
 
 test "a hand on something else doesn't keep a cone down" {
   var lot = first_lot
-  lot.press(first_cones, 1, lot.pose(:dot).hub(first_cones[4]))
-  lot.press(first_cones, 2, Vector { x: 170.0, y: 560.0 })
+  lot.press(1, lot.hand_at(first_cones, lot.pose(:dot).hub(first_cones[4])))
+  lot.press(2, lot.hand_at(first_cones, Vector { x: 170.0, y: 560.0 }))
   expect lot.hands.size == 2 and pips_heights(lot) == pips_heights(first_lot)
 }
 

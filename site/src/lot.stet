@@ -82,17 +82,21 @@ fn Lot.depth_in(self, cones: [Cone], thing: Thing, point: Vector) -> F64 {
   cone.polygon.depth(@pose(member).to_cone(cone, point))
 }
 
-// A press on bare asphalt calls the car. A thing can only be held by one hand, so a second hand
-// takes it from the first.
-pub fn Lot.press(edit self, cones: [Cone], id: Int, point: Vector) {
+// The hand that a press at a point would put down. One on bare asphalt calls the car.
+pub fn Lot.hand_at(self, cones: [Cone], point: Vector) -> Hand {
   (holds, grip) = match @thing_at(cones, point) {
     some(:cone(member)) => (Thing.cone(member), @pose(member).to_cone(cones[Int(member)], point))
     some(:car) => (Thing.car, point - ground.to_picture(@car.spot))
     none => (Thing.car, Vector {})
   }
 
-  @hands.retain((_, other) => other.holds != holds)
-  @hands[id] = Hand { holds, grip, start: point, at: point }
+  Hand { holds, grip, start: point, at: point }
+}
+
+// A thing can only be held by one hand, so a second hand takes it from the first.
+pub fn Lot.press(edit self, id: Int, hand: Hand) {
+  @hands.retain((_, other) => other.holds != hand.holds)
+  @hands[id] = hand
 }
 
 pub fn Lot.move_hand(edit self, id: Int, point: Vector) {

@@ -14,7 +14,7 @@ fn finger(is_second: Bool) -> Int {
 fn Lot.make(edit self, cones: [Cone], move: Move) {
   match move {
     :shove => @shove_car()
-    :press(x, y, is_second) => @press(cones, finger(is_second), point(x, y))
+    :press(x, y, is_second) => @press(finger(is_second), @hand_at(cones, point(x, y)))
     :drag(x, y, is_second) => @move_hand(finger(is_second), point(x, y))
     :lift(is_second) => @lift_hand(cones, finger(is_second))
     :steer(x, y) => @steering = Vector { x: F64(x), y: F64(y) }
@@ -78,8 +78,8 @@ test "a sliding cone passes its knock on to the next" {
 
 test "a second hand takes the car from the first" {
   var lot = Lot()
-  lot.press(usual_cones, 1, Vector { x: 200.0, y: 800.0 })
-  lot.press(usual_cones, 2, Vector { x: 200.0, y: 350.0 })
+  lot.press(1, lot.hand_at(usual_cones, Vector { x: 200.0, y: 800.0 }))
+  lot.press(2, lot.hand_at(usual_cones, Vector { x: 200.0, y: 350.0 }))
   expect lot.hands.keys() == [2]
 }
 

@@ -168,10 +168,14 @@ fn let_loose() {
   @phase = :after_run
 }
 
+// A hopping cone is pressed where it's drawn.
 pub fn press(id: Int, point: Vector) {
-  if @phase == :setting_up { return setup.press(id, point) }
+  if @phase == :setting_up {
+    return setup.press(id, point, @drawn_lot.thing_at(workshop.cones, point))
+  }
+
   let_loose()
-  @loose.press(workshop.cones, id, point)
+  @loose.press(id, @drawn_lot.hand_at(workshop.cones, point))
   if @loose.hands.get(id)?.holds is some(:cone(member)) { workshop.choose(member) }
 }
 

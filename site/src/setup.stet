@@ -72,8 +72,7 @@ pub fn nudge(thing: Thing, by: Vector) {
 }
 
 // A thing can only be held by one hand, so a second hand takes it from the first.
-pub fn press(id: Int, point: Vector) {
-  pressed = @lot.thing_at(workshop.cones, point)
+pub fn press(id: Int, point: Vector, pressed: Thing?) {
   if @puzzle is not none {
     if pressed is some(:cone(member)) { workshop.choose(member) }
     return
