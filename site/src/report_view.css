@@ -6,6 +6,7 @@ h2 small { font-size: 0.8rem; font-weight: 500 }
 ul { display: grid; grid-template-columns: repeat(8, minmax(0, 1fr)); gap: 0.25rem; margin: 0; padding: 0.375rem 0.5rem 0.625rem }
 
 li {
+  position: relative;
   display: grid;
   align-content: start;
   justify-items: center;
@@ -19,9 +20,21 @@ li {
   text-align: center;
 }
 
-li :global(svg) { width: 3.25rem; height: auto }
+li > :global(svg) { width: 3.25rem; height: auto }
 .rest, strong { font-size: 0.68rem }
-.changed { border-color: #d98e00; background: light-dark(#fff4c2, #463d1e) }
+
+/* Most cones stay up, so that's the quietest look. */
+[data-verdict="stayed_up"] { --tone: var(--muted-foreground); --tint: transparent }
+[data-verdict="got_back_up"] { --tone: light-dark(#0b4fa8, #b5d9ff); --tint: light-dark(#c9e3ff, #1d4473) }
+[data-verdict="knocked_down"] { --tone: light-dark(#7a1fa2, #efc6ff); --tint: light-dark(#efd3fb, #562a6e) }
+[data-verdict="still_down"] { --tone: light-dark(#3f4457, #d9dbe8); --tint: light-dark(#dcdfe8, #41435a) }
+.emblem, .verdict { background: var(--tint); color: var(--tone) }
+.emblem { position: absolute; top: 0.125rem; left: 0.125rem; display: flex; padding: 0.125rem; border-radius: 50%; font-size: 0.9rem }
+.verdict, strong { justify-self: stretch; margin-block: 0.125rem; padding-block: 0.0625rem; border-radius: 7px }
+
+/* Only a verdict that has changed fills its card, and has a border and a solid label. */
+.changed { border-color: #d98e00; background: light-dark(#fff4c2, #463d1e); box-shadow: 0 0 0 1px #d98e00 }
+strong { background: #ffc82e; color: var(--ink) }
 
 @media (width < 44rem) {
   ul { grid-template-columns: repeat(4, minmax(0, 1fr)) }

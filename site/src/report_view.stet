@@ -1,10 +1,12 @@
 // Each cone on its last rest, with its verdict.
+import icons { Drawing, Icon }
 import ./cone { Cone }
 import ./cone_view { Portrait }
 import ./play
 import ./report { Fate, Report }
 import ./rests_view { angle_name }
 import ./setup
+import ./verdict { Verdict }
 import ./workshop
 
 // It's there even while it's empty, so that a screen reader hears it fill.
@@ -30,8 +32,16 @@ fn remark(report: Report) -> Str {
   if report.run.is_of(setup.shot, workshop.cones) { "" } else { "before your latest change" }
 }
 
+table emblem(verdict: Verdict) -> Drawing {
+  :stayed_up    => icons.traffic_cone
+  :got_back_up  => icons.arrow_big_up
+  :knocked_down => icons.arrow_big_down
+  :still_down   => icons.moon
+}
+
 view FateCard(fate: Fate, cone: Cone) {
-  <li class.changed={fate.was is not none}>
+  <li data-verdict={fate.verdict.name} class.changed={fate.was is not none}>
+    <span class="emblem"><Icon name={emblem(fate.verdict)}/></span>
     <Portrait cone={cone} color={fate.member.color} tilt={fate.tilt}/>
     <b>{fate.member.title}</b>
     <span class="verdict">{fate.verdict.title}</span>

@@ -31,6 +31,21 @@ test "the result shows each cone on its last rest, with its verdict" {
   expect numbers(tab, ".result li:nth-child(2) svg > g", "transform")[2] == 107.25
 }
 
+test "each verdict has its own style and emblem, which the cones that share it share" {
+  tab = open_five_back()
+  skip_a_run(tab)
+  cards = List.filled_by(8, i => ".result li:nth-child({i + 1})")
+  styles = cards.map(it => tab.attribute(css(it), "data-verdict"))
+  emblems = cards.map(it => tab.attribute(css("{it} .emblem path:first-child"), "d"))
+  expect verdicts(tab) == five_back
+  for i, one in five_back {
+    for j, other in five_back {
+      expect (styles[i] == styles[j]) == (one == other)
+      expect (emblems[i] == emblems[j]) == (one == other)
+    }
+  }
+}
+
 test "a verdict that the bench has changed stands out, unless it's another shot" {
   set_time_limit(120s)
   tab = open_five_back()
