@@ -19,6 +19,11 @@ pub table goal(puzzle: Puzzle) -> List<(Member, Verdict)> {
   :trading_places => [(:pip, :knocked_down), (:flop, :got_back_up)]
 }
 
+// The verdict that the goal asks of a cone, if it names that cone.
+pub fn Puzzle.wish_for(self, member: Member) -> Verdict? {
+  goal(self).first_where(it => it.0 == member).map(it => it.1)
+}
+
 pub fn Puzzle.task(self) -> Text {
   wishes = goal(self).map(((member, verdict)) => "{member.title} {verdict.as_goal}")
   "{wishes.join(", and ")}."

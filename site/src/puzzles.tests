@@ -65,14 +65,42 @@ test "each puzzle is won at the bench, watched or skipped, and its star is kept"
   tab = open_puzzle(puzzle)
   skip_a_run(tab)
   expect solved(tab).is_empty() and tab.texts(css(".result h2")) == ["Not solved"]
+  expect tab.count(css(".part:not(.done)")) == goal(puzzle).size
 
   solve_at_bench(tab, puzzle)
   tab.click("Go")
   each(tab.click("Skip"), watch_to_end(tab))
   expect solved(tab) == [puzzle.title] and tab.texts(css(".result h2")) == ["Solved!"]
   expect tab.count(css(".changed")) == goal(puzzle).size
+  expect tab.texts(css(".part")) == List<Text>.filled(goal(puzzle).size, "Did its part")
   tab.reload()
   expect solved(tab) == [puzzle.title] and tab.texts(css(".puzzles h2")) == ["Puzzles 1 of 3"]
+}
+
+// The name, the verdict and the part of each cone that shows something of the goal.
+fn parts(tab: BrowserTab) -> List<Text> {
+  tab.texts(css(".result li:has(.part) :is(b, .verdict, .part)"))
+}
+
+test "a result says which cones did their part, and what the others must do" with test_tabs {
+  set_time_limit(120s)
+  tab = open_puzzle(:trading_places)
+  flop: List<Text> = ["Flop", "Still down", "Didn’t do its part: it must get back up"]
+  skip_a_run(tab)
+  first = parts(tab)
+  expect first[..3] == ["Pip", "Got back up", "Didn’t do its part: it must be knocked down"]
+  expect first[3..] == flop
+
+  // The parts are those of the run that's shown, until the next.
+  tab.type("Heaviness", "20")
+  expect parts(tab) == first
+  skip_a_run(tab)
+  expect parts(tab)[..3] == ["Pip", "Knocked down", "Did its part"] and parts(tab)[3..] == flop
+  expect tab.texts(css(".changed b")) == ["Pip"] and tab.texts(css(".result h2")) == ["Not solved"]
+  for width in [320, 710, 940] {
+    tab.resize(width, 740)
+    expect not tab.overflows_horizontally(css("html, .result ul, .result li"))
+  }
 }
 
 test "a winning run that's called off wins no puzzle" with test_tabs {
@@ -92,6 +120,7 @@ test "a puzzle's verdicts in the player's own shot win no puzzle" with test_tabs
   tab.click("Set up a shot")
   skip_a_run(tab)
   expect verdicts(tab)[Int(Member.bumble)] == "Knocked down" and solved(tab).is_empty()
+  expect tab.count(css(".part")) == 0
 }
 
 test "a puzzle can't be changed, and doesn't change the player's shot" with test_tabs {

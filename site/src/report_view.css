@@ -36,6 +36,10 @@ li > :global(svg) { width: 3.25rem; height: auto }
 .changed { border-color: #d98e00; background: light-dark(#fff4c2, #463d1e); box-shadow: 0 0 0 1px #d98e00 }
 strong { background: #ffc82e; color: var(--ink) }
 
+.part { justify-self: stretch; margin: 0.125rem 0 0; padding-top: 0.125rem; border-top: 1px solid; color: light-dark(#b3173a, #ff9fb0); font-size: 0.72rem }
+.part.done { color: light-dark(#0a6b3a, #7fe3ac) }
+.part :global(svg) { margin-inline-end: 0.125rem; stroke-width: 3.5 }
+
 @media (width < 44rem) {
   ul { grid-template-columns: repeat(4, minmax(0, 1fr)) }
 }

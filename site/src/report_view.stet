@@ -47,5 +47,15 @@ view FateCard(fate: Fate, cone: Cone) {
     <span class="verdict">{fate.verdict.title}</span>
     <small class="rest">{angle_name(fate.tilt)}</small>
     if fate.was is some(was) { <strong>"Was “{was.title}”"</strong> }
+    if setup.puzzle?.wish_for(fate.member) is some(wish) {
+      <PartInGoal wish={wish} is_done={fate.verdict == wish}/>
+    }
   </li>
+}
+
+view PartInGoal(wish: Verdict, is_done: Bool) {
+  <p class="part" class.done={is_done}>
+    <Icon name={if is_done { icons.check } else { icons.x }}/>
+    if is_done { "Did its part" } else { "Didn’t do its part: it {wish.as_goal}" }
+  </p>
 }
