@@ -25,7 +25,35 @@ pub fn Horn.is_quiet(self) -> Bool { @beep_left == 0.0 }
 
 pub fn Horn.has_startled(self, member: Member) -> Bool { @frights[Int(member)].startle_left > 0.0 }
 
+spec fn is_in_earshot(lot: Lot, i: Int) -> Bool {
+  (across, deep) = (lot.poses[i].spot.x - lot.car.spot.x, lot.poses[i].spot.y - lot.car.spot.y)
+  (across * across + deep * deep).sqrt() <= 400.0
+}
+
+spec fn is_free_to_hop(horn: Horn, lot: Lot, i: Int) -> Bool {
+  not (horn.frights[i].hop_left > 0.0 or lot.poses[i].hop > 0.0 or lot.poses[i].climb > 0.0)
+    and (every _, hand in lot.hands { hand.holds != :cone(Member.all[i]) })
+}
+
+// It can only read the lot, and it's given neither the designs nor the shot.
 pub fn Horn.honk(edit self, lot: Lot) {
+  require lot.poses.size == 8
+
+  // It startles every cone within 400 mm of the car, and does nothing to any other.
+  claim every i in 0..8 {
+    if is_in_earshot(lot, i) {
+      @has_startled(Member.all[i])
+    } else {
+      identical(@frights[i], (old @frights)[i])
+    }
+  }
+
+  // It starts a hop just where one can start, so honks never add up to a higher one.
+  claim every i in 0..8 {
+    starts = is_in_earshot(lot, i) and is_free_to_hop(old self, lot, i)
+    identical(@frights[i].hop_left, if starts { hop_seconds } else { (old @frights)[i].hop_left })
+  }
+
   @beep_left = honk_seconds
   for i, member in Member.all {
     pose = lot.poses[i]

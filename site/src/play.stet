@@ -214,6 +214,9 @@ pub fn tidy_up() {
 pub fn shove_car() { @loose.shove_car() }
 
 pub fn honk() {
+  // Every change to the shot, and every finished one to a design, is saved at once.
+  claim never uses Storage
+
   @horn.honk(@lot)
   sound.beep()
 }

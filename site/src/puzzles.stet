@@ -54,6 +54,13 @@ fn staged(players: [(Member, Int, Int)], car: Place, aim: Aim, power: Power) -> 
 }
 
 pub fn Puzzle.is_won_by(self, run: Run) -> Bool {
+  // A finished run of the puzzle is won just when no cone has failed to do its part.
+  claim if run.is_over() and run.shot == shot_of(self) {
+    result == (every member: Member {
+      if @wish_for(member) is some(wish) { run.verdict(member) == wish }
+    })
+  }
+
   run.is_over()
     and run.shot == shot_of(self)
     and goal(self).all(((member, verdict)) => run.verdict(member) == verdict)
