@@ -160,6 +160,18 @@ Rules 10 and 11 are proved for any shot and any eight cones, in `layout.stet` an
   of a tick. Each verdict is the one that its definition gives for that note, the first tilt and the
   latest. That the page shows those verdicts, and only once the run is over, is tested.
 
+So is rule 12, for any lot, in `horn.stet`:
+
+- A honk startles every cone within 400 mm of the car, and changes nothing for any other.
+- It starts a hop for just those of them that are neither held nor already in the air. How the hop
+  and the face are then drawn, and that the page gives the horn the lot that it shows, is tested.
+
+Of rule 13, the compiler checks in `play.stet` that a honk never saves anything. That it leaves the
+bench and Undo alone is tested.
+
+A finished run of a puzzle is proved, in `puzzles.stet`, to win it just when every cone that the
+goal names has done its part. That the result shows those parts is tested.
+
 **The proofs stop** at the heights and the angles. They show that the heights were measured from the
 outline and center of weight that the cone carries, but not that those fit its design, or that the
 measuring is right. They don't reach the views, or show that a cone ever stops, that it leaves a
@@ -190,12 +202,16 @@ rest that reshaping has taken away, or that a position stays a number.
   compared between browsers, whose sines may differ in the last digit.
 - On generated shots and designs: a run ends, a cone starts on the nearest of its marks, and things
   start apart and inside the edges.
-- What calls a run off, which verdicts stand out, and saving the shot.
+- A run with honks through its first three seconds ends just as it does with no honk, on two fixed shots.
+- A hop's height and arc, the H key, and that the buttons stay on one row from 360 pixels up.
+- What calls a run off, which verdicts stand out, and saving the shot. Each verdict has its own
+  emblem and style, but the colors have only been looked at.
 - The first designs lose each puzzle, and a few presses at the bench win it.
 - The graph's marks don't cover the other kind or its words, and each rest's name takes one line.
 - The sway times, the graph, the dares, the gestures, Undo and saving.
-- Knocks aren't saved up before the first tap, and play after it. `test/sound.py` checks that in
-  Chromium, under `stet test --scripts`. No test listens to how they sound.
+- Knocks aren't saved up before the first tap, and play after it, and a honk beeps only if *Sound*
+  is on. `test/sound.py` checks that in Chromium, under `stet test --scripts`. No test listens to
+  how they sound.
 
 A cone is a flat shape that only rocks sideways, gravity is about half its real strength, and the
 collisions are tuned for fun and not for accuracy. A cone on an almost level slope is eased
@@ -217,7 +233,7 @@ It's all in `site/src`.
 |-|-|
 | The balance points | `balance` |
 | A cone's shape and weight | `design`, `editing`, `outline`, `curve`, `polygon`, `cone`, `temper` |
-| Motion | `rocking`, `pose`, `car`, `bumps`, `hand`, `ground`, `lot` |
+| Motion | `rocking`, `pose`, `car`, `bumps`, `hand`, `ground`, `lot`, `horn` |
 | The first cones, the dares and what's saved | `cast`, `dares`, `garage` |
 | Shots | `shot`, `layout`, `aiming`, `run`, `verdict`, `report`, `puzzles` |
 | State | `workshop`, `setup`, `play`, `stars`, `sound` |

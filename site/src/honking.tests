@@ -163,12 +163,13 @@ test "cones hop in a run, but it ends exactly as it does with no honk" {
   skip_a_run(tab)
   (end, result) = (scene(tab), tab.texts(css(".result li")))
 
-  // Flop or Dozy is hit within the first second, and rocks through most of these honks.
   tab.click("Go")
   start = hub(tab, "pip")
   tab.press("h")
   wait(100ms)
   expect start.y - hub(tab, "pip").y > 15.0
+
+  // These come as the car hits the cones, and while they rock.
   for _ in 0..20 {
     tab.press("h")
     wait(150ms)
