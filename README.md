@@ -137,45 +137,39 @@ The page measures how high the center of weight is at every quarter of a degree 
 - Five equal spokes are measured as a true half circle. Any other base is measured as the curves
   that are drawn, and a dip in those gets its mark even if it's too shallow to see.
 
-**Proved,** for every cone and whatever its heights are, in `balance.stet` and `cone.stet`:
+**Proved:**
 
-- A cone has a resting mark only where its heights rise on both sides, and a tipping point only
-  where they fall on both sides.
-- Every such point has one mark, unless it's a level stretch.
-- Each mark's angle is the middle of its point, and the marks are in order from left to right.
-- If the cone has no level stretch, its marks alternate all the way round and are equal in number.
+- **Rules 1 to 3, as far as that list of heights goes,** for every cone (`balance.stet` and
+  `cone.stet`).
+  - A resting mark is only in a dip of the heights, and a tipping point only on a peak.
+  - Every dip and peak has one mark, at its middle angle, unless it's a level stretch.
+  - The marks are in order from left to right. If the cone has no level stretch, the two kinds
+    alternate all the way round and are equal in number.
+- **Rule 5.** Two designs that are mirror images get exactly the same sway time and temper
+  (`temper.stet`). That the time and the temper are right is only tested.
+- **Rule 10.** In any shot, with any designs, every cone starts still, on one of its own resting
+  marks (`layout.stet`). That it's the mark nearest to the one picked is only tested.
+- **Rule 11.** A run moves in ticks of 1/240 of a second. Each cone's verdict fits whether it was
+  down at the start, after any tick and at the end (`run.stet`). That *Skip* plays the same ticks,
+  and that the result waits for the end, is only tested.
+- **Rule 12.** A honk startles every cone within 400 mm of the car, and no other. It starts a hop for
+  just those of them that are neither held nor in the air (`horn.stet`).
+- **Part of rule 13.** A honk never saves anything (`play.stet`). That it changes nothing on the
+  bench, in the set-up or in Undo is only tested.
+- **Puzzles.** A finished run of a puzzle counts as a win just when every cone that the goal names
+  has done its part (`puzzles.stet`). That no other run wins, and that a win gets its star, is only
+  tested.
+- **Coming to rest.** A rolling cone only comes to rest on one of its resting marks
+  (`rocking.stet`). That it ever stops, or leaves a rest that reshaping has taken away, is only
+  tested.
+- **Staying in the lot.** No hit or pull takes the middle of the car, or the ground under a cone's
+  base, past an edge (`lot.stet`). That doesn't cover the rest of a cone, such as its tip, or a sum
+  that goes wrong and leaves a thing with no place at all.
 
-Two rules of the motion are proved too, in `rocking.stet` and `lot.stet`:
-
-- A rolling cone only comes to rest at the angle of one of its resting marks.
-- If the car and the cones' spots are all in the lot before a frame, none is past an edge after it.
-
-So is rule 5, in `temper.stet`: two designs that are mirror images get exactly the same sway time
-and temper. That doesn't show that the time or the temper is right.
-
-Rules 10 and 11 are proved for any shot and any eight cones, in `layout.stet` and `run.stet`:
-
-- A run starts with every cone still, at the angle of one of its own resting marks.
-- After every tick, a run has noted just those cones that have been down, at the start or at the end
-  of a tick. Each verdict is the one that its definition gives for that note, the first tilt and the
-  latest. That the page shows those verdicts, and only once the run is over, is tested.
-
-So is rule 12, for any lot, in `horn.stet`:
-
-- A honk startles every cone within 400 mm of the car, and changes nothing for any other.
-- It starts a hop for just those of them that are neither held nor already in the air. How the hop
-  and the face are then drawn, and that the page gives the horn the lot that it shows, is tested.
-
-Of rule 13, the compiler checks in `play.stet` that a honk never saves anything. That it leaves the
-bench and Undo alone is tested.
-
-A finished run of a puzzle is proved, in `puzzles.stet`, to win it just when every cone that the
-goal names has done its part. That the result shows those parts is tested.
-
-**The proofs stop** at the heights and the angles. They show that the heights were measured from the
-outline and center of weight that the cone carries, but not that those fit its design, or that the
-measuring is right. They don't reach the views, or show that a cone ever stops, that it leaves a
-rest that reshaping has taken away, or that a position stays a number.
+**What the proofs leave out.** They take a cone's heights as measured, and don't show that its
+outline, center of weight or heights are right for its design. Nor do they reach the page. That it
+gives these rules the lot and the designs on the screen, and draws the marks, hops and results that
+they give back, is only tested.
 
 **Only tested:**
 
@@ -197,9 +191,9 @@ rest that reshaping has taken away, or that a position stays a number.
 - Rule 7, to 0.5°, by mirroring the whole lot. The pushes are generated, at several angles and
   speeds, beside the edges, and with a neighbor that's hit at the same time.
 - Rule 8, on every rest of generated cones, for each kind of push from each side.
-- Rule 9, in the page, at several frame rates, hidden, skipped and after free play. A run only moves
-  in ticks of 1/240 of a second, and frames only decide how many are shown at a time. It hasn't been
-  compared between browsers, whose sines may differ in the last digit.
+- Rule 9, in the page, at several frame rates, hidden, skipped and after free play. Frames only
+  decide how many ticks are shown at a time. It hasn't been compared between browsers, whose sines
+  may differ in the last digit.
 - On generated shots and designs: a run ends, a cone starts on the nearest of its marks, and things
   start apart and inside the edges.
 - A run with honks through its first three seconds ends just as it does with no honk, on two fixed shots.
