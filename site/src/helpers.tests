@@ -1,6 +1,6 @@
 // Ways to read the page's drawings back.
 import json
-import test_tabs { BrowserTab, css, open_tab, wait }
+import test_tabs { BrowserTab, css, open_blank_tab, open_tab, wait }
 import ./cast { Member }
 import ./design { Design }
 import ./vector { Vector }
@@ -29,6 +29,18 @@ pub fn open_still_lot() -> BrowserTab {
   wait(10s)
   tab
 }
+
+pub fn open_phone(width: Int, height: Int) -> BrowserTab {
+  tab = open_blank_tab()
+  tab.add_touch_screen()
+  tab.resize(width, height)
+  tab.visit("/")
+  tab.set_frame_rate(4)
+  tab
+}
+
+// How many pixels of the page are above the window.
+pub fn scrolled(tab: BrowserTab) -> F64 { -tab.bounding_box(css("html")).y }
 
 pub fn open_with_saved(text: Str) -> BrowserTab {
   tab = open_tab("/")

@@ -1,0 +1,83 @@
+// Getting round the page with one finger.
+import test_tabs { BrowserTab, css, wait }
+import ./helpers { car, open_phone, reading, scrolled }
+
+with test_tabs
+
+const sideways_phones = [(844, 390), (667, 375), (800, 360), (915, 412), (568, 320)]
+
+// Swipes from halfway down the window, and expects the page to move, unless it's at its end.
+fn swipe(tab: BrowserTab, height: Int, x: F64, down: F64) {
+  (before, page) = (scrolled(tab), tab.bounding_box(css("html")))
+  y = before + F64(height) / 2.0
+  tab.finger_down(css("html"), x, y)
+  tab.finger_move(css("html"), x, y + down)
+  tab.finger_up()
+  room = if down > 0.0 { before } else { page.height - F64(height) - before }
+  expect (scrolled(tab) - before).abs() >= min(room - 1.0, down.abs() / 2.0)
+}
+
+fn bring_to_middle(tab: BrowserTab, height: Int, selector: Str) {
+  box = tab.bounding_box(css(selector))
+  tab.scroll_by(css("html"), 0.0, box.y + (box.height - F64(height)) / 2.0)
+}
+
+fn shows_lot_and_buttons(tab: BrowserTab, height: Int) -> Bool {
+  tab.bounding_boxes(css(".lot, .toolbar button"))
+    .all(it => { it.y >= 0.0 and it.y + it.height <= F64(height) })
+}
+
+test "on a sideways phone, one finger gets to the foot of the page and back to the title" {
+  set_time_limit(120s)
+  (width, height) = sideways_phones[each(0..5)]
+  tab = open_phone(width, height)
+  foot = tab.bounding_box(css("html")).height - F64(height)
+  while scrolled(tab) < foot - 1.0 { swipe(tab, height, 30.0, -150.0) }
+  while scrolled(tab) > 0.0 { swipe(tab, height, F64(width) - 30.0, 150.0) }
+}
+
+test "a 44 pixel strip scrolls when the lot or the bench is in the middle of a sideways phone" {
+  set_time_limit(120s)
+  (width, height) = sideways_phones[each(0..5)]
+  tab = open_phone(width, height)
+  for selector in [".lot", ".bench"] {
+    for (x, down) in [(1.0, -60.0), (45.0, 60.0)] {
+      bring_to_middle(tab, height, selector)
+      swipe(tab, height, x, down)
+    }
+  }
+}
+
+test "the whole lot and its buttons fit a sideways phone, in free play and in a set-up" {
+  set_time_limit(120s)
+  (width, height) = sideways_phones[each(0..5)]
+  tab = open_phone(width, height)
+  for mode in ["Free play", "Set up a shot"] {
+    tab.click(mode)
+    for _ in 0..20 {
+      if not shows_lot_and_buttons(tab, height) { swipe(tab, height, 30.0, -35.0) }
+    }
+
+    expect shows_lot_and_buttons(tab, height)
+  }
+}
+
+test "on a sideways phone, a drag of the car or a bench knob moves it, and doesn't scroll" {
+  set_time_limit(120s)
+  (width, height) = sideways_phones[each(0..5)]
+  tab = open_phone(width, height)
+  bring_to_middle(tab, height, ".lot")
+  (start, at_lot) = (car(tab), scrolled(tab))
+  tab.finger_down(css(".lot"), start.x, start.y)
+  tab.finger_move(css(".lot"), start.x, start.y - 200.0)
+  wait(5s)
+  tab.finger_up()
+  expect car(tab).y.is_near(start.y - 200.0, 5.0) and scrolled(tab) == at_lot
+
+  bring_to_middle(tab, height, ".bench")
+  at_bench = scrolled(tab)
+  tab.finger_down(css(".bench"), 60.0, 0.0)
+  tab.finger_move(css(".bench"), 80.0, -40.0)
+  tab.finger_up()
+  expect reading(tab, "Right shoulder") == "80 mm" and scrolled(tab) == at_bench
+}
