@@ -1,4 +1,17 @@
-.lot { display: block; width: 100%; touch-action: none; user-select: none }
+/* A finger on the lot can't scroll the page, so it leaves two strips that can: above and below it,
+   or else beside it, with room under it for its buttons. A strip is 44 pixels, and 16 more in which
+   the browser gives a touch to the lot. The lot's shape is 5 by 3. */
+.lot {
+  --strips: 120px;
+  --between-strips: calc((100svh - var(--strips)) * 5 / 3);
+  --beside-strips: min(100vw - var(--strips), (100svh - 5rem) * 5 / 3);
+  display: block;
+  width: min(100%, max(var(--between-strips), var(--beside-strips)));
+  margin-inline: auto;
+  touch-action: none;
+  user-select: none;
+}
+
 .shadow { fill: #1d2033; opacity: 0.28 }
 .cone { cursor: grab }
 .lot:active, .lot:active .cone { cursor: grabbing }

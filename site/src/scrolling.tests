@@ -6,10 +6,11 @@ with test_tabs
 
 const sideways_phones = [(844, 390), (667, 375), (800, 360), (915, 412), (568, 320)]
 
-// Swipes from halfway down the window, and expects the page to move, unless it's at its end.
+// Swipes through the middle of the window's height, and expects the page to move, unless it's at
+// its end.
 fn swipe(tab: BrowserTab, height: Int, x: F64, down: F64) {
   (before, page) = (scrolled(tab), tab.bounding_box(css("html")))
-  y = before + F64(height) / 2.0
+  y = before + (F64(height) - down) / 2.0
   tab.finger_down(css("html"), x, y)
   tab.finger_move(css("html"), x, y + down)
   tab.finger_up()
@@ -32,8 +33,8 @@ test "on a sideways phone, one finger gets to the foot of the page and back to t
   (width, height) = sideways_phones[each(0..5)]
   tab = open_phone(width, height)
   foot = tab.bounding_box(css("html")).height - F64(height)
-  while scrolled(tab) < foot - 1.0 { swipe(tab, height, 30.0, -150.0) }
-  while scrolled(tab) > 0.0 { swipe(tab, height, F64(width) - 30.0, 150.0) }
+  while scrolled(tab) < foot - 1.0 { swipe(tab, height, 30.0, -300.0) }
+  while scrolled(tab) > 0.0 { swipe(tab, height, F64(width) - 30.0, 300.0) }
 }
 
 test "a 44 pixel strip scrolls when the lot or the bench is in the middle of a sideways phone" {
@@ -50,14 +51,11 @@ test "a 44 pixel strip scrolls when the lot or the bench is in the middle of a s
 
 test "the whole lot and its buttons fit a sideways phone, in free play and in a set-up" {
   set_time_limit(120s)
-  (width, height) = sideways_phones[each(0..5)]
-  tab = open_phone(width, height)
-  for mode in ["Free play", "Set up a shot"] {
-    tab.click(mode)
-    for _ in 0..20 {
-      if not shows_lot_and_buttons(tab, height) { swipe(tab, height, 30.0, -35.0) }
-    }
-
+  tab = open_phone(568, 320)
+  tab.click(each("Free play", "Set up a shot"))
+  for (width, height) in sideways_phones + List.filled_by(40, i => (570 + 10 * i, 320 + 3 * i)) {
+    tab.resize(width, height)
+    tab.scroll_by(css("html"), 0.0, tab.bounding_box(css(".lot")).y - 5.0)
     expect shows_lot_and_buttons(tab, height)
   }
 }

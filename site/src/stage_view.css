@@ -13,7 +13,7 @@ p { flex: 1 1 10rem; margin: 0 0.375rem; font-size: 0.8rem; line-height: 1.3 }
 .modes [aria-pressed="true"] { background: var(--primary); color: var(--primary-foreground) }
 
 /* With little room left beside the buttons, the hint goes under them. */
-@container (width < 41rem) {
+@container (width < 43rem) {
   .primary { flex: 1 }
   p { order: 1; flex-basis: 100% }
 }
