@@ -42,6 +42,12 @@ pub fn open_phone(width: Int, height: Int) -> BrowserTab {
 // How many pixels of the page are above the window.
 pub fn scrolled(tab: BrowserTab) -> F64 { -tab.bounding_box(css("html")).y }
 
+// Scrolls until an element's middle is this many pixels down the window, if the page goes that far.
+pub fn bring_to(tab: BrowserTab, target: Str, y: Int) {
+  box = tab.bounding_box(target)
+  tab.scroll_by(css("html"), 0.0, box.y + box.height / 2.0 - F64(y))
+}
+
 pub fn open_with_saved(text: Str) -> BrowserTab {
   tab = open_tab("/")
   tab.store(:local, "cones", text)

@@ -1,6 +1,6 @@
 // Getting round the page with one finger.
 import test_tabs { BrowserTab, css, wait }
-import ./helpers { car, open_phone, reading, scrolled }
+import ./helpers { bring_to, car, open_phone, reading, scrolled }
 
 with test_tabs
 
@@ -16,11 +16,6 @@ fn swipe(tab: BrowserTab, height: Int, x: F64, down: F64) {
   tab.finger_up()
   room = if down > 0.0 { before } else { page.height - F64(height) - before }
   expect (scrolled(tab) - before).abs() >= min(room - 1.0, down.abs() / 2.0)
-}
-
-fn bring_to_middle(tab: BrowserTab, height: Int, selector: Str) {
-  box = tab.bounding_box(css(selector))
-  tab.scroll_by(css("html"), 0.0, box.y + (box.height - F64(height)) / 2.0)
 }
 
 fn shows_lot_and_buttons(tab: BrowserTab, height: Int) -> Bool {
@@ -43,7 +38,7 @@ test "a 44 pixel strip scrolls when the lot or the bench is in the middle of a s
   tab = open_phone(width, height)
   for selector in [".lot", ".bench"] {
     for (x, down) in [(1.0, -60.0), (45.0, 60.0)] {
-      bring_to_middle(tab, height, selector)
+      bring_to(tab, css(selector), height / 2)
       swipe(tab, height, x, down)
     }
   }
@@ -64,7 +59,7 @@ test "on a sideways phone, a drag of the car or a bench knob moves it, and doesn
   set_time_limit(120s)
   (width, height) = sideways_phones[each(0..5)]
   tab = open_phone(width, height)
-  bring_to_middle(tab, height, ".lot")
+  bring_to(tab, css(".lot"), height / 2)
   (start, at_lot) = (car(tab), scrolled(tab))
   tab.finger_down(css(".lot"), start.x, start.y)
   tab.finger_move(css(".lot"), start.x, start.y - 200.0)
@@ -72,7 +67,7 @@ test "on a sideways phone, a drag of the car or a bench knob moves it, and doesn
   tab.finger_up()
   expect car(tab).y.is_near(start.y - 200.0, 5.0) and scrolled(tab) == at_lot
 
-  bring_to_middle(tab, height, ".bench")
+  bring_to(tab, css(".bench"), height / 2)
   at_bench = scrolled(tab)
   tab.finger_down(css(".bench"), 60.0, 0.0)
   tab.finger_move(css(".bench"), 80.0, -40.0)

@@ -1,0 +1,89 @@
+// Aim, Power and Heaviness, on a phone.
+import test_tabs { BrowserTab, css }
+import ./helpers { bring_to, open_phone, scrolled, verdicts, watch_to_end }
+
+with test_tabs
+
+fn open_set_up() -> BrowserTab {
+  tab = open_phone(390, 844)
+  tab.click("Set up a shot")
+  tab
+}
+
+fn readings(tab: BrowserTab) -> List<Text> { tab.texts(css("output")) }
+
+fn thumbs(tab: BrowserTab) -> List<Text> { ["Aim", "Power", "Heaviness"].map(it => tab.value(it)) }
+
+// Puts a finger down a share of the way along a slider, and moves it by so many pixels.
+fn slide(tab: BrowserTab, slider: Str, share: F64, across: F64, down: F64) {
+  box = tab.bounding_box(slider)
+  (x, y) = (box.width * share, box.height / 2.0)
+  tab.finger_down(slider, x, y)
+  if (across, down) != (0.0, 0.0) { tab.finger_move(slider, x + across, y + down) }
+}
+
+fn swipe_up(tab: BrowserTab, slider: Str) {
+  bring_to(tab, slider, 500)
+  before = scrolled(tab)
+  slide(tab, slider, 0.2, 0.0, -120.0)
+  tab.finger_up()
+  expect scrolled(tab) > before + 60.0
+}
+
+test "a swipe that starts on a slider scrolls the page, and changes nothing" {
+  set_time_limit(120s)
+  tab = open_set_up()
+  for slider in ["Aim", "Power", "Heaviness"] {
+    swipe_up(tab, slider)
+    expect readings(tab) == ["Right", "10", "200 g"] and thumbs(tab) == ["0", "10", "200"]
+  }
+
+  expect tab.is_disabled("Undo")
+  tab.reload()
+  tab.click("Set up a shot")
+  expect readings(tab) == ["Right", "10", "200 g"]
+}
+
+test "a swipe that starts on a slider doesn't call a run off" {
+  set_time_limit(120s)
+  tab = open_set_up()
+  tab.click("Go")
+  for slider in ["Aim", "Heaviness"] { swipe_up(tab, slider) }
+  expect tab.is_enabled("Skip")
+  tab.set_frame_rate(20)
+  watch_to_end(tab)
+  expect verdicts(tab).size == 8
+}
+
+test "a tap on a slider, a drag along it and the keys set it" {
+  set_time_limit(120s)
+  tab = open_set_up()
+  slide(tab, "Power", 0.02, 0.0, 0.0)
+  tab.finger_up()
+  expect readings(tab) == ["Right", "1", "200 g"]
+
+  bring_to(tab, "Heaviness", 500)
+  slide(tab, "Heaviness", 0.2, 120.0, 6.0)
+  expect readings(tab)[2] == "300 g"
+  tab.finger_up()
+  tab.click("Undo")
+  expect readings(tab)[2] == "200 g" and tab.is_disabled("Undo")
+
+  slide(tab, "Heaviness", 0.02, 0.0, 0.0)
+  tab.finger_up()
+  swipe_up(tab, "Power")
+  tab.press_in("Power", "right")
+  tab.reload()
+  tab.click("Set up a shot")
+  expect readings(tab) == ["Right", "2", "20 g"]
+}
+
+test "a mouse sets a slider as soon as it's pressed, and drags it whichever way it strays" {
+  tab = open_set_up()
+  tab.point_at("Power", 2.0, 12.0)
+  tab.pointer_down()
+  expect readings(tab)[1] == "1"
+  tab.point_at("Power", tab.bounding_box("Power").width, 250.0)
+  expect readings(tab)[1] == "10"
+  tab.pointer_up()
+}
