@@ -42,6 +42,11 @@ class Tab:
             assert time.monotonic() < deadline, f"never true: {expression}"
             time.sleep(0.1)
 
+    def resize(self, width, height):
+        self.call("Emulation.setDeviceMetricsOverride",
+                  width=width, height=height, deviceScaleFactor=1, mobile=True)
+        self.wait_for(f"innerWidth == {width} && innerHeight == {height}")
+
     def touch(self, kind, selector):
         box = self.value(f"document.querySelector('{selector}').getBoundingClientRect().toJSON()")
         middle = {"x": box["x"] + box["width"] / 2, "y": box["y"] + box["height"] / 2}

@@ -56,9 +56,7 @@ def check_strips(tab):
         tab.value(f"document.querySelectorAll('.modes button')[{mode}].click()")
         tab.wait_for(f"document.querySelectorAll('#go').length == {mode}")
         for width, height in SIZES:
-            tab.call("Emulation.setDeviceMetricsOverride",
-                     width=width, height=height, deviceScaleFactor=1, mobile=True)
-            tab.wait_for(f"innerWidth == {width} && innerHeight == {height}")
+            tab.resize(width, height)
             if (tops := tab.value("stuckScrolls()")) != []:
                 stuck.append(f"{width} by {height}, scrolled to {tops}")
 
