@@ -3,7 +3,6 @@
 .aim { flex: 3 1 18rem }
 .power { flex: 1 1 11rem }
 .goal { flex: 1 1 19rem; margin: 0 }
-input { flex: 1; width: 0; min-width: 0 }
 output { font-size: 0.85rem; font-variant-numeric: tabular-nums; white-space: nowrap }
 
 /* The words keep their width, or the slider would slide under a finger as they change. */

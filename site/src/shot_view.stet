@@ -1,10 +1,10 @@
 // The controls for the car's aim and power, and what a puzzle shows in their place.
 import icons { Icon }
-import ./keys { keep_arrows }
 import ./play
 import ./puzzles { Puzzle }
 import ./setup
 import ./shot { Aim, full_power }
+import ./slider_view { Slider }
 
 // Back is away from the player.
 fn aim_name(aim: Aim) -> Text {
@@ -31,29 +31,25 @@ pub view ShotSettings() {
     <div class="aim">
       <label for="aim">"Aim"</label>
       <Turn by={-1} label="Turn 1° clockwise"><Icon name={icons.rotate_cw}/></Turn>
-      <input
+      <Slider
         id="aim"
-        type="range"
         min="-179"
         max="180"
         aria-valuetext={aim_name(@aim)}
-        value={@aim}
-        on.input={setup.set_aim(value)}
-        on.keydown={keep_arrows(event)}
+        setting={@aim}
+        on.slide={setup.set_aim(value)}
       />
       <Turn by={1} label="Turn 1° counterclockwise"><Icon name={icons.rotate_ccw}/></Turn>
       <output>{aim_name(@aim)}</output>
     </div>
     <div class="power">
       <label for="power">"Power"</label>
-      <input
+      <Slider
         id="power"
-        type="range"
         min="1"
         max={full_power}
-        value={@power}
-        on.input={setup.set_power(value)}
-        on.keydown={keep_arrows(event)}
+        setting={@power}
+        on.slide={setup.set_power(value)}
       />
       <output>"{@power}"</output>
     </div>

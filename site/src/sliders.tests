@@ -55,6 +55,16 @@ test "a swipe that starts on a slider doesn't call a run off" {
   expect verdicts(tab).size == 8
 }
 
+test "a finger that lands on a slider while another is scrolling doesn't set it" {
+  set_time_limit(120s)
+  tab = open_set_up()
+  slide(tab, "Aim", 0.2, 0.0, -60.0)
+  tab.finger_down("Power", 10.0, 12.0, finger: 2)
+  tab.finger_up(finger: 2)
+  tab.finger_up()
+  expect scrolled(tab) > 0.0 and readings(tab) == ["Right", "10", "200 g"]
+}
+
 test "a tap on a slider, a drag along it and the keys set it" {
   set_time_limit(120s)
   tab = open_set_up()

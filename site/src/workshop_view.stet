@@ -4,9 +4,9 @@ import ./bench_view { BenchView }
 import ./cast { first_design }
 import ./design { least_grams, most_grams }
 import ./hills_view { Hills }
-import ./keys { keep_arrows }
 import ./play
 import ./rests_view { Rests }
+import ./slider_view { Slider }
 import ./temper { longest_sway, sway_seconds, temper }
 import ./workshop
 
@@ -47,16 +47,14 @@ view Settings() {
   <div class="settings">
     <label class="grams">
       "Heaviness"
-      <input
-        type="range"
+      <Slider
         aria-label="Heaviness"
         min={least_grams}
         max={most_grams}
         step="10"
-        value={@grams}
-        on.input={workshop.preview_grams(value)}
-        on.change={workshop.finish()}
-        on.keydown={keep_arrows(event)}
+        setting={@grams}
+        on.slide={workshop.preview_grams(value)}
+        on.finish={workshop.finish()}
       />
       <output>"{@grams} g"</output>
     </label>
