@@ -1,6 +1,6 @@
 // Aim, Power and Heaviness, on a phone.
 import test_tabs { BrowserTab, css }
-import ./helpers { bring_to, open_phone, scrolled, verdicts, watch_to_end }
+import ./helpers { bring_to, hub, open_phone, scrolled, verdicts, watch_to_end }
 
 with test_tabs
 
@@ -96,4 +96,24 @@ test "a mouse sets a slider as soon as it's pressed, and drags it whichever way 
   tab.point_at("Power", tab.bounding_box("Power").width, 250.0)
   expect readings(tab)[1] == "10"
   tab.pointer_up()
+}
+
+test "a finger on Heaviness never changes a cone that's put on the bench after it landed" {
+  set_time_limit(120s)
+  tab = open_set_up()
+  bring_to(tab, "Heaviness", 600)
+  (has_slid, slides_on) = (each(true, false), each(true, false))
+  slide(tab, "Heaviness", 0.6, if has_slid { -100.0 } else { 0.0 }, 0.0)
+  bumble = hub(tab, "bumble")
+  tab.finger_down(css(".lot"), bumble.x, bumble.y, finger: 2)
+  if slides_on { tab.finger_move("Heaviness", 30.0, 12.0) }
+  tab.finger_up()
+  tab.finger_up(finger: 2)
+  expect tab.attribute("Bumble", "aria-pressed") == "true" and readings(tab)[2] == "280 g"
+
+  slide(tab, "Heaviness", 0.98, 0.0, 0.0)
+  tab.finger_up()
+  expect readings(tab)[2] == "300 g"
+  tab.click("Pip")
+  expect readings(tab)[2] == if has_slid { "20 g" } else { "200 g" }
 }
