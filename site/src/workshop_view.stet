@@ -53,6 +53,7 @@ view Settings() {
         max={most_grams}
         step="10"
         setting={@grams}
+        cone={workshop.chosen}
         on.slide={workshop.preview_grams(value)}
         on.finish={workshop.finish()}
       />
