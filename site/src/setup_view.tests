@@ -107,6 +107,61 @@ test "cones that have come to overlap start apart, and later where they were put
   expect place(tab, "Pip") == [500.0, 685.0] and place(tab, "Dot") == [610.0, 685.0]
 }
 
+test "a car that a cone has made room for goes just where it's moved, and the cone stays" {
+  set_time_limit(120s)
+  tab = open_set_up()
+  carry(tab, hub(tab, "pip"), -330.0, 35.0)
+  expect place(tab, "Pip") == [170.0, 720.0]
+  tab.type("Aim", "90")
+  expect place(tab, "the car") == [170.0, 600.0] and place(tab, "Pip") == [170.0, 770.0]
+  tab.press_in("Move the car", "left")
+  expect place(tab, "the car") == [165.0, 600.0] and place(tab, "Pip") == [170.0, 770.0]
+  carry(tab, car(tab) + Vector { x: 45.0, y: -60.0 }, 5.0, -20.0)
+  expect place(tab, "the car") == [170.0, 580.0] and place(tab, "Pip") == [170.0, 770.0]
+  tab.type("Aim", "0")
+  tab.reload()
+  tab.click("Set up a shot")
+  expect place(tab, "the car") == [170.0, 580.0] and place(tab, "Pip") == [170.0, 770.0]
+}
+
+test "a cone that another has made room for goes just where it's moved, and the other stays" {
+  set_time_limit(120s)
+  tab = open_set_up()
+  carry(tab, hub(tab, "dot"), -230.0, 5.0)
+  tab.click("Pip")
+  drag_on_bench(tab, (60.0, 0.0), (84.0, 0.0))
+  expect place(tab, "Dot") == [635.0, 685.0]
+  tab.click("Undo")
+  expect place(tab, "Dot") == [610.0, 685.0]
+  tab.click("Redo")
+  expect place(tab, "Dot") == [635.0, 685.0]
+  for (key, y) in [("up", 680.0), ("down", 685.0), ("down", 690.0)] {
+    tab.press_in("Move Pip", key)
+    expect place(tab, "Pip") == [500.0, y] and place(tab, "Dot") == [635.0, 685.0]
+  }
+}
+
+test "the ground that another finger has carried a cone off is free" {
+  set_time_limit(120s)
+  tab = open_set_up()
+  (dot, bumble) = (hub(tab, "dot"), hub(tab, "bumble"))
+  tab.finger_down(css(".lot"), dot.x, dot.y, finger: 1)
+  tab.finger_down(css(".lot"), bumble.x, bumble.y, finger: 2)
+  tab.finger_move(css(".lot"), 1000.0, dot.y + 220.0 * 0.6, finger: 1)
+  tab.finger_move(css(".lot"), 840.0, bumble.y + 10.0 * 0.6, finger: 2)
+  tab.finger_up(finger: 2)
+  expect place(tab, "Bumble") == [840.0, 695.0]
+  if each(true, false) {
+    tab.finger_up(finger: 1)
+    expect place(tab, "Dot") == [1000.0, 900.0]
+  } else {
+    tab.cancel_touch()
+    expect place(tab, "Dot") == [840.0, 575.0]
+  }
+
+  expect place(tab, "Bumble") == [840.0, 695.0]
+}
+
 test "the keys can't move a thing into another, or past an edge" {
   tab = open_set_up()
   for _ in 0..3 { tab.press_in("Move the car", "shift+left") }
