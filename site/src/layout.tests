@@ -90,3 +90,26 @@ test "a thing starts just where it's put, and crowds nothing" (
   expect lot.spot(thing) == shot.place(thing).spot()
   expect others.all(it => lot.spot(it.thing) == it.spot)
 }
+
+test "moving a thing moves no other, and on free ground it goes just there" (
+  crowd: Crowd,
+  thing: Thing,
+  steps: (i8, i8),
+) {
+  set_time_limit(120s)
+  cones = crowd.designs.map(it => Cone(it))
+  var shot = crowd.shot()
+  shown = lay_out(shot, cones)
+  across = (shown.spot(thing).x / grid).round() + F64(steps.0)
+  down = (shown.spot(thing).y / grid).round() + F64(steps.1)
+  var wished = copy shown
+  wished.spot(thing) = Vector { x: across, y: down } * grid
+
+  shot.put(cones, thing, across * grid, down * grid)
+  lot = lay_out(shot, cones)
+  expect things.all(it => it == thing or lot.spot(it) == shown.spot(it))
+  if stays_put(wished, cones) { expect lot.spot(thing) == wished.spot(thing) }
+  if lot.spot(thing) != shown.spot(thing) {
+    expect things.all(it => shot.place(it).spot() == lot.spot(it))
+  }
+}
