@@ -29,6 +29,15 @@ pub fn Hand.move_to(edit self, point: Vector) {
   if (point - @start).length() > slack { @has_moved = true }
 }
 
+// In a set-up the slack is measured along the ground, so that a thing can be carried as short a way
+// back or forward as it can sideways.
+pub fn Hand.carry_to(edit self, point: Vector) {
+  @at = point
+  if (ground.from_picture(point) - ground.from_picture(@start)).length() > slack {
+    @has_moved = true
+  }
+}
+
 // A cone is tipped by its body, and carried by its base.
 pub fn Hand.pull_cone(self, cone: Cone, edit pose: Pose) {
   if not @has_moved { return }

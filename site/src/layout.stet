@@ -81,14 +81,9 @@ fn Piece.nearest_fit(self, cones: [Cone], others: [Piece]) -> Piece {
   }
 }
 
-// The car comes first, and then the cones from back to front, so their names decide nothing. All
-// that can stay are placed before any is moved, so one that's moved never crowds out another.
-fn arrange(shot: Shot, cones: [Cone], things: [Thing]) -> List<Piece> {
-  pieces = things
-    .map(it => Piece(shot, cones, it))
-    .sorted_by(it => (it.thing != :car, it.spot.y, it.spot.x))
-
-  var placed = List<Piece>(), crowded = List<Piece>()
+// All that can stay are placed before any is moved, so one that's moved never crowds out another.
+fn fit_in(cones: [Cone], take placed: List<Piece>, pieces: [Piece]) -> List<Piece> {
+  var crowded = List<Piece>()
   for piece in pieces {
     if piece.fits(cones, placed) { placed.push(piece) } else { crowded.push(piece) }
   }
@@ -96,6 +91,15 @@ fn arrange(shot: Shot, cones: [Cone], things: [Thing]) -> List<Piece> {
   for piece in crowded { placed.push(piece.nearest_fit(cones, placed)) }
 
   placed
+}
+
+// The car comes first, and then the cones from back to front, so their names decide nothing.
+fn arrange(shot: Shot, cones: [Cone]) -> List<Piece> {
+  pieces = hand.things
+    .map(it => Piece(shot, cones, it))
+    .sorted_by(it => (it.thing != :car, it.spot.y, it.spot.x))
+
+  fit_in(cones, [], pieces)
 }
 
 // All eight cones are still, and each is on one of its own resting marks.
@@ -119,7 +123,7 @@ pub fn lay_out(shot: Shot, cones: [Cone]) -> Lot {
     car: Piece(shot, cones, :car).car(),
   }
 
-  for piece in arrange(shot, cones, hand.things) { lot.spot(piece.thing) = piece.spot }
+  for piece in arrange(shot, cones) { lot.spot(piece.thing) = piece.spot }
 
   lot
 }
@@ -129,11 +133,27 @@ pub fn carried_spot(shot: Shot, cones: [Cone], thing: Thing, goal: Vector) -> Ve
   Piece { ..Piece(shot, cones, thing), spot: goal }.spot_inside(cones)
 }
 
-// Where a thing goes when it's let go at `goal`. The others stand as they would without it, so it
-// starts just there, and moves none of them.
-pub fn free_place(shot: Shot, cones: [Cone], thing: Thing, goal: Vector) -> Place {
+// The shot once a thing has been let go at `goal`. Every other thing's place becomes the one that
+// it's shown at, or one that had made room would jump back. Those that are still being `carried`
+// take up no ground, and their places make way. A thing that doesn't move changes nothing.
+pub fn after_move(
+  take shot: Shot,
+  cones: [Cone],
+  thing: Thing,
+  goal: Vector,
+  carried: [Thing] = [],
+) -> Shot {
   steps = carried_spot(shot, cones, thing, goal) / grid
   spot = Vector { x: steps.x.round(), y: steps.y.round() } * grid
-  others = arrange(shot, cones, hand.things.filter(it => it != thing))
-  Place.at(Piece { ..Piece(shot, cones, thing), spot }.nearest_fit(cones, others).spot)
+  shown = arrange(shot, cones)
+  others = shown.filter(it => it.thing != thing)
+  standing = others.filter(it => not carried.has(it.thing))
+  moved = Piece { ..Piece(shot, cones, thing), spot }.nearest_fit(cones, standing)
+  if shown.has(moved) { return shot }
+
+  for piece in fit_in(cones, standing + [moved], others.filter(it => carried.has(it.thing))) {
+    shot.place(piece.thing) = Place.at(piece.spot)
+  }
+
+  shot
 }

@@ -6,7 +6,11 @@ import ./shot { Stand }
 const widest = Design { reaches: [84; 5] }
 
 fn Shot.put(edit self, cones: [Cone], thing: Thing, x: F64, y: F64) {
-  @place(thing) = free_place(self, cones, thing, Vector { x, y })
+  self = after_move(self, cones, thing, Vector { x, y })
+}
+
+fn first_drop(thing: Thing, goal: Vector) -> Place {
+  after_move(Shot.first(), first_cones, thing, goal).place(thing)
 }
 
 // The lot's own motion would push apart things that overlap, and bring back one that's outside.
@@ -50,13 +54,13 @@ test "a car that turns its nose into a cone moves the cone, and stays where it i
 }
 
 test "a thing that's let go on another, or past an edge, takes the nearest free place" {
-  on_pip = free_place(Shot.first(), first_cones, :cone(:dot), Vector { x: 560.0, y: 686.0 })
+  on_pip = first_drop(:cone(:dot), Vector { x: 560.0, y: 686.0 })
   expect on_pip == Place { x: 610, y: 685 }
   corner = Vector { x: 9000.0, y: 9000.0 }
-  expect free_place(Shot.first(), first_cones, :car, corner) == Place { x: 1370, y: 990 }
+  expect first_drop(:car, corner) == Place { x: 1370, y: 990 }
 
   // Flop lies with its tip 143 mm to the right, and that has to stay 15 mm inside.
-  expect free_place(Shot.first(), first_cones, :cone(:flop), corner) == Place { x: 1340, y: 990 }
+  expect first_drop(:cone(:flop), corner) == Place { x: 1340, y: 990 }
 }
 
 test "the widest cones and the car all find room, even from one corner" {
@@ -76,19 +80,19 @@ test "any shot starts still, apart and inside, with each cone on one of its mark
   }
 }
 
-test "a thing starts just where it's put, and crowds nothing" (
+test "a thing starts just where it's put, and crowds nothing, whatever else is being carried" (
   crowd: Crowd,
   thing: Thing,
   goal: (u8, u8),
+  carried: List<Thing>,
 ) {
   set_time_limit(120s)
   cones = crowd.designs.map(it => Cone(it))
-  var shot = crowd.shot()
-  others = arrange(shot, cones, things.filter(it => it != thing))
-  shot.put(cones, thing, F64(goal.0) * 2.0, F64(goal.1) * 2.0)
-  lot = lay_out(shot, cones)
-  expect lot.spot(thing) == shot.place(thing).spot()
-  expect others.all(it => lot.spot(it.thing) == it.spot)
+  spot = Vector { x: F64(goal.0) * 2.0, y: F64(goal.1) * 2.0 }
+  shot = after_move(crowd.shot(), cones, thing, spot, carried)
+  (shown, lot) = (lay_out(crowd.shot(), cones), lay_out(shot, cones))
+  expect shot == crowd.shot() or things.all(it => lot.spot(it) == shot.place(it).spot())
+  expect things.all(it => it == thing or carried.has(it) or lot.spot(it) == shown.spot(it))
 }
 
 test "moving a thing moves no other, and on free ground it goes just there" (

@@ -4,8 +4,8 @@ import widgets/toasts
 import ./aiming { Arrow, knob_radius }
 import ./cast { Member }
 import ./ground
-import ./hand { Hand, Thing, slack }
-import ./layout { carried_spot, free_place, lay_out }
+import ./hand { Hand, Thing, slack, things }
+import ./layout { after_move, carried_spot, lay_out }
 import ./lot { Lot }
 import ./puzzles { Puzzle, shot_of }
 import ./shot { Power, Shot, aim_of, eighths }
@@ -59,11 +59,13 @@ pub fn pick_rest(member: Member, tilt: F64) {
 
 pub fn start_over() { @saved.set(Shot.first()) }
 
-// A thing that doesn't move changes nothing, even if it's only where it is to keep clear of
-// another.
 fn put(thing: Thing, goal: Vector) {
-  place = free_place(@shot, workshop.cones, thing, goal)
-  if place.spot() != @laid_out.spot(thing) { @saved.change(it => it.place(thing) = place) }
+  carried = @hands.values().filter(it => it.has_moved).map(it => it.holds)
+  moved = after_move(@shot, workshop.cones, thing, goal, carried)
+  if moved == @shot { return }
+  @saved.change(it => {
+    for each_thing in things { it.place(each_thing) = moved.place(each_thing) }
+  })
 }
 
 pub fn nudge(thing: Thing, by: Vector) {
@@ -93,7 +95,7 @@ pub fn press(id: Int, point: Vector, pressed: Thing?) {
 }
 
 pub fn move_hand(id: Int, point: Vector) {
-  if edit @hands.get(id) is some(hand) { hand.move_to(point) }
+  if edit @hands.get(id) is some(hand) { hand.carry_to(point) }
   if @aiming is some(held) and held.pointer == id {
     (aim, power) = held.arrow.dragged(point - held.start)
     if (aim, power) != (@shot.aim, @shot.power) {
