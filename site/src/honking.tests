@@ -2,8 +2,8 @@
 import test_tabs { BrowserTab, css, open_tab, wait }
 import ./cast { Member, first_design }
 import ./helpers {
-  car, hub, numbers, open_five_back, open_still_lot, point_in_lot, scene, skip_a_run, tilt,
-  verdicts, watch_to_end,
+  car, hub, numbers, open_five_back, open_phone, open_still_lot, point_in_lot, scene, skip_a_run,
+  tilt, verdicts, watch_to_end,
 }
 import ./vector { Vector }
 
@@ -95,6 +95,39 @@ test "a cone that's held by its base doesn't hop, in free play or in a set-up" {
   tab.press("h")
   wait(130ms)
   expect tab.is_visible("Beep!") and hub(tab, "pip") == start and looking(tab, "startled") == [:pip]
+}
+
+fn tap_honk(tab: BrowserTab) {
+  tab.finger_down("Honk", 20.0, 20.0, finger: 2)
+  tab.finger_up(finger: 2)
+}
+
+test "a second finger honks while the first drives the car, which it goes on driving" {
+  set_time_limit(120s)
+  tab = open_phone(390, 844)
+  tab.set_frame_rate(20)
+  start = car(tab)
+  tab.finger_down(css(".lot"), start.x, start.y)
+  tab.finger_move(css(".lot"), start.x, start.y - 100.0)
+  tap_honk(tab)
+  expect tab.is_visible("Beep!")
+  tab.finger_move(css(".lot"), start.x, start.y + 150.0)
+  wait(1s)
+  expect car(tab).y.is_near(start.y + 150.0, 5.0)
+}
+
+test "a second finger's honk startles a cone that the first holds, and it's still held" {
+  set_time_limit(120s)
+  tab = open_quiet_lot()
+  tab.resize(390, 844)
+  start = hub(tab, "pip")
+  tab.finger_down(css(".lot"), start.x, start.y + 20.0)
+  tap_honk(tab)
+  wait(130ms)
+  expect tab.is_visible("Beep!") and hub(tab, "pip") == start and looking(tab, "startled") == [:pip]
+  tab.finger_move(css(".lot"), start.x, start.y + 100.0)
+  wait(1s)
+  expect hub(tab, "pip").y.is_near(start.y + 80.0, 5.0)
 }
 
 test "in a set-up, Pip hops at 400 mm from the car and not at 405, and stays where it's put" {
