@@ -47,10 +47,12 @@ class Tab:
                   width=width, height=height, deviceScaleFactor=1, mobile=True)
         self.wait_for(f"innerWidth == {width} && innerHeight == {height}")
 
-    def touch(self, kind, selector):
+    def middle(self, selector):
         box = self.value(f"document.querySelector('{selector}').getBoundingClientRect().toJSON()")
-        middle = {"x": box["x"] + box["width"] / 2, "y": box["y"] + box["height"] / 2}
-        self.call("Input.dispatchTouchEvent", type=kind, touchPoints=[middle])
+        return {"x": box["x"] + box["width"] / 2, "y": box["y"] + box["height"] / 2}
+
+    def touch(self, kind, selector):
+        self.call("Input.dispatchTouchEvent", type=kind, touchPoints=[self.middle(selector)])
 
     def lift(self):
         self.call("Input.dispatchTouchEvent", type="touchEnd", touchPoints=[])

@@ -1,9 +1,10 @@
 #!/usr/bin/env python3
-"""Checks that no knock is saved up while the browser won't allow sound, and that a honk beeps.
+"""Checks that no knock is saved up while the browser won't allow sound, and that a honk beeps once.
 
 A finger that's still down doesn't count as a tap, and tones that are started before one all play
 at once after it. A page test can't see that, so this drives Chromium itself.
 """
+import itertools, time
 import chromium
 
 # Runs before the page does, and notes each tone and each frame that shows a hit or a beep.
@@ -53,4 +54,46 @@ def check_horn(tab):
     expect_honk(4)
 
 
-chromium.run([check_knocks, check_horn], first=SPY)
+# In a set-up nothing is hit either. A press that slides off the button, or scrolls, is no tap.
+def check_presses(tab):
+    def fingers(kind, points):
+        tab.call("Input.dispatchTouchEvent", type=kind, touchPoints=points)
+
+    def expect_beeps(count, how):
+        time.sleep(0.3)  # A click comes a little after its tap.
+        tones = tab.value("tones.splice(0).length")
+        assert tones == 2 * count, f"{tones / 2} beeps from {how}"
+
+    tab.resize(390, 844)
+    tab.tap(".modes button:last-child")
+    tab.wait_for("!!document.querySelector('#go')")
+    honk = {"id": 0, **tab.middle("[aria-keyshortcuts=H]")}
+    holds = [[], [".car"], ["[data-cone=pip]"], [".car", "[data-cone=dot]", ".aim-knob"]]
+    for held, is_honk_first in itertools.product(holds, [False, True]):
+        others = [{"id": 1 + i, **tab.middle(selector)} for i, selector in enumerate(held)]
+        for point in [honk] + others if is_honk_first else others + [honk]:
+            fingers("touchStart", [point])
+
+        fingers("touchEnd", [honk])
+        for _ in range(2):
+            fingers("touchStart", others + [honk])
+            fingers("touchEnd", [honk])
+
+        expect_beeps(3, f"three taps, holding {held}")
+        fingers("touchStart", others + [honk])
+        away = {**honk, "y": honk["y"] + 60}
+        fingers("touchMove", others + [away])
+        fingers("touchEnd", others + [away])
+        expect_beeps(0, f"a swipe, holding {held}")
+
+    for kind in ["mousePressed", "mouseReleased"]:
+        tab.call("Input.dispatchMouseEvent", type=kind, button="left", clickCount=1,
+                 x=honk["x"], y=honk["y"])
+
+    expect_beeps(1, "a click")
+    tab.press(" ")
+    expect_beeps(1, "Space")
+
+
+# check_horn comes last, since it turns the sound off.
+chromium.run([check_knocks, check_presses, check_horn], first=SPY)
