@@ -14,9 +14,7 @@ pub view Stage() {
     <LotView shows_weights={@shows_weights}/>
     <div class="toolbar">
       if play.phase == :free_play { <FreePlayButtons/> } else { <RunButtons/> }
-      <button aria-keyshortcuts="H" data-tip="Or press H" on.click={play.honk()}>
-        <Icon name={icons.megaphone}/>"Honk"
-      </button>
+      <HonkButton/>
       <button aria-pressed={@shows_weights} on.click={@shows_weights = not @shows_weights}>
         "X-ray"
       </button>
@@ -35,6 +33,28 @@ pub view Stage() {
       <ReportView/>
     }
   </section>
+}
+
+// The browser makes no click of a tap while another finger is down. So a finger honks as it's
+// lifted, and the click that may follow is prevented.
+view HonkButton() {
+  var was_tapped = false
+
+  <button
+    aria-keyshortcuts="H"
+    data-tip="Or press H"
+    on.click={play.honk()}
+    on.pointerup={
+      @was_tapped = event.touch and 0.0 <= event.x <= event.width and 0.0 <= event.y <= event.height
+      if @was_tapped { play.honk() }
+    }
+    on.touchend={
+      if @was_tapped { event.prevent_default() }
+      @was_tapped = false
+    }
+  >
+    <Icon name={icons.megaphone}/>"Honk"
+  </button>
 }
 
 view FreePlayButtons() {
