@@ -2,7 +2,7 @@ import test_tabs { BrowserTab, css, open_tab, wait }
 import ./cast { first_design }
 import ./design { Design }
 import ./helpers {
-  change_cone, drag_on_bench, hub, numbers, open_five_back, point_in_lot, scene, skip_a_run,
+  change_cone, drag_on_bench, hub, numbers, open_five_back, point_in_lot, scene, skip_a_run, tilt,
   verdicts, watch_to_end,
 }
 import ./vector { Vector }
@@ -13,6 +13,8 @@ const up = "Stayed up"
 const five_back: List<Text> = [up, "Knocked down", "Still down", up, up, "Got back up", up, up]
 
 fn standing_out(tab: BrowserTab) -> List<Text> { tab.texts(css(".changed :is(b, strong)")) }
+
+fn is_labeled(tab: BrowserTab) -> Bool { tab.is_visible("before your latest change") }
 
 fn lower_dozys_weight(tab: BrowserTab) {
   change_cone(tab, :dozy, Design { ..first_design(:dozy), weight_y: 30 })
@@ -53,9 +55,9 @@ test "a verdict that the bench has changed stands out, unless it's another shot"
   end = scene(tab)
   tab.click("Dozy")
   drag_on_bench(tab, (0.0, 9.0), (0.0, 30.0))
-  expect verdicts(tab) == five_back and tab.is_visible("before your latest change")
+  expect verdicts(tab) == five_back and is_labeled(tab)
   skip_a_run(tab)
-  expect verdicts(tab)[1] == "Got back up" and not tab.is_visible("before your latest change")
+  expect verdicts(tab)[1] == "Got back up" and not is_labeled(tab)
   expect standing_out(tab) == ["Dozy", "Was “Knocked down”"]
 
   tab.click("Undo")
@@ -66,6 +68,44 @@ test "a verdict that the bench has changed stands out, unless it's another shot"
   skip_a_run(tab)
   expect verdicts(tab)[1] == "Got back up" and verdicts(tab)[5] == up
   expect standing_out(tab).is_empty()
+}
+
+test "pressing the rest that's already picked doesn't label the result, but another rest does" {
+  tab = open_five_back()
+  tab.click("Start over")
+  skip_a_run(tab)
+  tab.click("Set up again")
+  tab.click("Upright")
+  expect not is_labeled(tab)
+  tab.click("Flop")
+  tab.click("107° left")
+  expect is_labeled(tab)
+}
+
+test "pressing the rest that a reshaped cone starts on doesn't stop a verdict from standing out" {
+  tab = open_five_back()
+  tab.click("Tilly")
+  tab.click("18.25° right")
+  tab.type("Heaviness", "200")
+  expect tab.texts(css(".rests [aria-pressed=true]")) == ["18.75° right"]
+  skip_a_run(tab)
+  expect verdicts(tab)[1] == "Knocked down"
+  tab.click("Set up again")
+  tab.click("18.75° right")
+  expect not is_labeled(tab)
+  tab.click("Dozy")
+  for _ in 0..4 { tab.press_in("Weight", "shift+down") }
+  skip_a_run(tab)
+  expect verdicts(tab)[1] == "Got back up" and standing_out(tab) == ["Dozy", "Was “Knocked down”"]
+}
+
+test "a press on the rest that's already picked is the pick when the cone is next reshaped" {
+  tab = open_five_back()
+  tab.click("Flop")
+  is_pressed = each(true, false)
+  if is_pressed { tab.click("107° right") }
+  tab.type("Heaviness", "110")
+  expect (tilt(tab, "flop") > 0.0) == is_pressed
 }
 
 test "the result keeps showing the cones that ran, through any work at the bench" {
