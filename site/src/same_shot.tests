@@ -1,0 +1,119 @@
+// Which picks of a rest make a new shot, as the result shows it.
+import json
+import test_tabs { BrowserTab, css, open_tab, wait }
+import ./cast { Member }
+import ./design { Design }
+import ./helpers { open_five_back, skip_a_run }
+
+with test_tabs
+
+// From one of these to another, rests come, go and shift, and the lowest changes.
+table Shape | design: Design {
+  snappy    | Design {}
+  dozy      | Design { weight_y: 9 }
+  floppy    | Design { weight_y: -55 }
+  leaning   | Design { weight_x: 11, weight_y: 37 }
+  lopsided  | Design { weight_x: -6, weight_y: 0 }
+  light     | Design { grams: 20 }
+}
+
+table Subject | member: Member {
+  pip         | Member.pip
+  dozy        | Member.dozy
+}
+
+data Step { subject: Subject, shape: Shape, is_pressed: Bool }
+type Steps = List<Step> where it.size <= 4
+
+data Designs { designs: Map<Text, Design> = Map() }
+Designs is json.Json
+
+fn Designs.reshape(edit self, tab: BrowserTab, member: Member, shape: Shape) {
+  @designs[member.name] = shape.design
+  tab.store(:local, "cones", json.encode(self))
+  wait(20ms)
+}
+
+fn press_picked_rest(tab: BrowserTab, member: Member) {
+  tab.click(member.title)
+  tab.click(css(".rests [aria-pressed=true]"))
+}
+
+fn Designs.work(edit self, tab: BrowserTab, steps: [Step]) {
+  for step in steps {
+    @reshape(tab, step.subject.member, step.shape)
+    if step.is_pressed { press_picked_rest(tab, step.subject.member) }
+  }
+}
+
+// The car hits nothing in this shot.
+fn open_gentle_shot() -> BrowserTab {
+  tab = open_five_back()
+  tab.type("Power", "1")
+  tab
+}
+
+// Changes Brick's verdict, which then stands out only if it's the same shot.
+fn Designs.is_same_shot(edit self, tab: BrowserTab) -> Bool {
+  @reshape(tab, :brick, :floppy)
+  skip_a_run(tab)
+  tab.texts(css(".changed b")).has("Brick")
+}
+
+test "pressing the rest that a cone starts on never makes a new shot, among any reshaping" (
+  before: Steps,
+  pressed: Subject?,
+  after: Steps,
+) {
+  set_time_limit(120s)
+  tab = open_gentle_shot()
+  var designs = Designs {}
+  designs.work(tab, before)
+  skip_a_run(tab)
+  tab.click("Set up again")
+  if pressed is some(subject) { press_picked_rest(tab, subject.member) }
+  expect not tab.is_visible("before your latest change")
+  designs.work(tab, after)
+  expect designs.is_same_shot(tab)
+}
+
+test "a rest that only came between two runs can be pressed without making a new shot" {
+  tab = open_gentle_shot()
+  presser = if each(true, false) { tab } else { open_tab("/") }
+  presser.click("Set up a shot")
+  var designs = Designs {}
+  skip_a_run(tab)
+  designs.reshape(tab, :dozy, :floppy)
+  press_picked_rest(presser, :dozy)
+  wait(100ms)
+  designs.reshape(tab, :dozy, :dozy)
+  expect designs.is_same_shot(tab)
+}
+
+test "picking another rest makes a new shot, even if one of the two runs' cones lacks it" {
+  tab = open_gentle_shot()
+  var designs = Designs {}
+  (first, second) = each((Shape.snappy, Shape.dozy), (:dozy, :snappy), (:dozy, :dozy))
+  designs.reshape(tab, :pip, first)
+  skip_a_run(tab)
+  designs.reshape(tab, :pip, :dozy)
+  tab.click("Set up a shot")
+  tab.click(css(".rests li:first-child button"))
+  if each(true, false) { press_picked_rest(tab, :pip) }
+  designs.reshape(tab, :pip, second)
+  expect tab.is_visible("before your latest change")
+  expect not designs.is_same_shot(tab)
+}
+
+test "pressing the picked rest in another tab doesn't call a run off, or label its result" {
+  tab = open_five_back()
+  tab.set_frame_rate(20)
+  tab.click("Go")
+  other = open_tab("/")
+  other.click("Set up a shot")
+  other.click("Upright")
+  other.close()
+  wait(100ms)
+  tab.click("Skip")
+  expect tab.is_visible("What happened") and not tab.is_visible("before your latest change")
+}
