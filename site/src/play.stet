@@ -119,6 +119,19 @@ task follow_changes {
   if @run is some(run) and not run.is_of(setup.shot, workshop.cones) { set_up() }
 }
 
+var last_shot = setup.own_shot
+
+// It follows the saved shot and not the presses, since those may be in another tab.
+task follow_picks {
+  restart on setup.own_shot
+
+  if edit @report is some(report) {
+    report.follow_picks(@last_shot, setup.own_shot, workshop.cones)
+  }
+
+  @last_shot = setup.own_shot
+}
+
 task follow_workshop {
   restart on workshop.cones
 

@@ -2,10 +2,13 @@
 import json
 import test_tabs { BrowserTab, css, open_tab, wait }
 import ./cast { Member }
+import ./cone { Cone }
 import ./design { Design }
 import ./helpers { open_five_back, skip_a_run }
-
-with test_tabs
+import ./recipes { first_cones }
+import ./report { Report }
+import ./run { Run }
+import ./shot { Shot }
 
 // From one of these to another, rests come, go and shift, and the lowest changes.
 table Shape | design: Design {
@@ -23,7 +26,7 @@ table Subject | member: Member {
 }
 
 data Step { subject: Subject, shape: Shape, is_pressed: Bool }
-type Steps = List<Step> where it.size <= 4
+type Steps = List<Step> where it.size <= 6
 
 data Designs { designs: Map<Text, Design> = Map() }
 Designs is json.Json
@@ -60,24 +63,57 @@ fn Designs.is_same_shot(edit self, tab: BrowserTab) -> Bool {
   tab.texts(css(".changed b")).has("Brick")
 }
 
+fn take_steps(edit shot: Shot, edit cones: List<Cone>, edit report: Report?, steps: [Step]) {
+  for step in steps {
+    (i, before) = (Int(step.subject.member), copy shot)
+    cones[i] = Cone(step.shape.design)
+    if not step.is_pressed { continue }
+    shot.stands[i].rest = shot.stands[i].starting_rest(cones[i])
+    if edit report is some(last) { last.follow_picks(before, shot, cones) }
+  }
+}
+
+fn report_of(shot: Shot, cones: [Cone], previous: Report?) -> Report {
+  var run = Run(shot, cones)
+  run.skip_to_end()
+  Report(run, previous)
+}
+
 test "pressing the rest that a cone starts on never makes a new shot, among any reshaping" (
   before: Steps,
-  pressed: Subject?,
+  pressed: Subject,
   after: Steps,
 ) {
   set_time_limit(120s)
+  var shot = Shot { ..Shot.first(), power: 1 }, cones = first_cones, report: Report? = none
+  take_steps(edit shot, edit cones, edit report, before)
+  first = report_of(shot, cones, none)
+  report = copy first
+
+  var same = copy shot
+  i = Int(pressed.member)
+  same.stands[i].rest = same.stands[i].starting_rest(cones[i])
+  expect first.run.is_of(same, cones)
+
+  take_steps(edit shot, edit cones, edit report, after)
+  cones[Int(Member.brick)] = Cone(Shape.floppy.design)
+  expect report_of(shot, cones, report).fates[Int(Member.brick)].was == :stayed_up
+}
+
+test "in the page, presses among reshapings of one cone or two make no new shot" with test_tabs {
+  set_time_limit(120s)
   tab = open_gentle_shot()
   var designs = Designs {}
-  designs.work(tab, before)
   skip_a_run(tab)
-  tab.click("Set up again")
-  if pressed is some(subject) { press_picked_rest(tab, subject.member) }
-  expect not tab.is_visible("before your latest change")
-  designs.work(tab, after)
+  designs.work(tab, [
+    Step { subject: :pip, shape: each(Shape.dozy, :leaning, :floppy), is_pressed: true },
+    Step { subject: each(Subject.pip, :dozy), shape: :lopsided, is_pressed: true },
+    Step { subject: :pip, shape: :light, is_pressed: false },
+  ])
   expect designs.is_same_shot(tab)
 }
 
-test "a rest that only came between two runs can be pressed without making a new shot" {
+test "pressing a rest that only came between two runs makes no new shot" with test_tabs {
   tab = open_gentle_shot()
   presser = if each(true, false) { tab } else { open_tab("/") }
   presser.click("Set up a shot")
@@ -90,7 +126,7 @@ test "a rest that only came between two runs can be pressed without making a new
   expect designs.is_same_shot(tab)
 }
 
-test "picking another rest makes a new shot, even if one of the two runs' cones lacks it" {
+test "picking another rest makes a new shot, even if a run's cone lacks it" with test_tabs {
   tab = open_gentle_shot()
   var designs = Designs {}
   (first, second) = each((Shape.snappy, Shape.dozy), (:dozy, :snappy), (:dozy, :dozy))
@@ -105,7 +141,7 @@ test "picking another rest makes a new shot, even if one of the two runs' cones 
   expect not designs.is_same_shot(tab)
 }
 
-test "pressing the picked rest in another tab doesn't call a run off, or label its result" {
+test "pressing the picked rest in another tab doesn't disturb a run" with test_tabs {
   tab = open_five_back()
   tab.set_frame_rate(20)
   tab.click("Go")

@@ -13,10 +13,11 @@ import ./vector { Vector }
 import ./workshop
 
 live saved = storage.slot("shot", Shot.first())
+pub live own_shot = @saved.value
 
 // While a puzzle is open, its shot stands in for the player's own, and can't be changed.
 pub var puzzle: Puzzle? = none
-pub live shot = if @puzzle is some(puzzle) { shot_of(puzzle) } else { @saved.value }
+pub live shot = if @puzzle is some(puzzle) { shot_of(puzzle) } else { @own_shot }
 
 // The hands that are down, by the browser's id for each pointer. The shot only changes at a drop.
 var hands = Map<Int, Hand>()

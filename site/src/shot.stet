@@ -59,10 +59,13 @@ pub fn Shot.place(self, thing: Thing) -> edit Place {
 // The car's heading, which runs clockwise.
 pub fn Shot.heading(self) -> F64 { F64(-@aim).to_radians() }
 
-fn Stand.wished_rest(self, cone: Cone) -> Eighths { @rest else eighths(cone.lowest_rest()) }
+pub fn Stand.wished_rest(self, cone: Cone) -> Eighths { @rest else eighths(cone.lowest_rest()) }
 
+pub fn Stand.starting_rest(self, cone: Cone) -> Eighths { eighths(@starting_tilt(cone)) }
+
+// With each cone's pick as the rest that it starts on.
 pub fn Shot.with_rests_picked(take self, cones: [Cone]) -> Shot {
-  for i, edit stand in @stands { stand.rest = stand.wished_rest(cones[i]) }
+  for i, edit stand in @stands { stand.rest = stand.starting_rest(cones[i]) }
 
   self
 }
