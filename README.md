@@ -37,6 +37,10 @@ in Chromium.
 - **A push from neither side** still picks one. A tap on a cone's exact middle, straight above or
   below its hub, tips it to the right. So does the car, from exactly in front or behind. When two
   cones meet exactly that way, the slower tips to the left and the other to the right.
+- **On a touch screen,** a finger on the lot or the middle of the bench drags, and anywhere else it
+  scrolls. In a low window the lot shrinks, to leave room for that and for its buttons. A finger
+  sets a slider when it's lifted from a tap, or has slid 16 pixels along it. One that's on
+  Heaviness stops setting it when another cone is put on the bench.
 - **Dares** are six things to try. A cone counts as down when it's tilted more than 65°.
 
 Hits are silent until the page has had a click, a finished tap or a key press.
@@ -44,7 +48,8 @@ Hits are silent until the page has had a click, a finished tap or a key press.
 ## The horn
 
 *Honk*, or each press of H without Ctrl, Alt or Meta, beeps if *Sound* is on and shows "Beep!" by
-the car. It works at any time, and doesn't call a run off, clear a result or choose a cone.
+the car. It works at any time, and doesn't call a run off, clear a result or choose a cone. A tap
+honks once, as the finger lifts, and any fingers in the lot keep their hold.
 
 - **A fright.** Each cone whose spot is 400 mm or less from the car's middle, along the ground,
   looks startled for 0.7 seconds and hops 30 mm. One that's held, or already in the air, looks
@@ -62,32 +67,39 @@ it was left. Nothing in free play changes the shot.
   use the arrow keys, with Shift for larger steps. Places are 5 mm apart. A thing that's let go on
   another, or past an edge, takes the nearest free place. As in a collision, a cone takes up the
   circle under its brim. The list under the bench picks a cone's starting rest, and until one is
-  picked, the cone starts on whichever rest is its lowest.
+  picked, the cone starts on whichever rest is its lowest. If it lies equally low on both sides,
+  that may be either.
+- **A move** leaves every other thing where it's shown, and that becomes its place in the shot. A
+  drag of 16 mm or less along the ground is only a tap. The ground that another finger has carried
+  a thing off is free, and if that thing is never put down, it goes back as near as it can.
 - **The arrow** shows the aim, in whole degrees, and the power, in tenths of Shove's speed. Drag its
-  knob, or use the sliders. *Start over* brings back the first shot. Undo is only for designs.
+  knob, or use the sliders. If the arrow is cut short, the power changes by how far the knob is
+  dragged. *Start over* brings back the first shot. Undo is only for designs.
 - **A run** starts from the set-up at *Go*, and ends when everything is still. *Skip* jumps there.
   Pushing, carrying, putting down or driving anything calls it off, with no result. After that, or
   after the end, the lot can be played with as in free play, until *Set up again*. A change of
-  design or shot calls a run off too, and brings back the set-up.
+  design or shot calls a run off too, and brings back the set-up. So does pressing *Set up a shot*.
 - **The result** shows each cone on its last rest. It stays until the next *Go*, or until a puzzle
-  is opened or left. If the previous finished run was of the same shot, each verdict that changed
-  stands out and says what it was. Picking the rest that a cone started on anyway isn't a new shot.
+  is opened or left, and free play doesn't clear a puzzle's. If the previous finished run was of
+  the same shot, each verdict that changed stands out and says what it was. Picking the rest that a
+  cone starts on anyway isn't a change or a new shot, but it's the pick when the cone is reshaped.
   - *Stayed up:* it was never down.
   - *Got back up:* it was down at some moment, however brief, and isn't at the end.
   - *Knocked down:* it's down at the end, and wasn't at the start.
   - *Still down:* it's down at both.
 - **Each verdict has a look of its own,** and one that has changed stands out more than any of them.
-- **Reshaping** never changes the shot. A cone whose picked rest has gone starts on the nearest
-  resting mark, either way round. A tie goes to the one nearer upright, and then to the right.
+- **Reshaping** never changes the shot, and aiming changes no place in it. A cone whose picked rest
+  has gone starts on the nearest resting mark, either way round. A tie goes to the one nearer
+  upright, and then to the right.
 - **Things that have come to overlap,** by reshaping, a new rest or the car's turning, start moved
   apart. The car stays, and so does the cone that's further back, or else further left. The other
   starts at the nearest free place, as does a cone whose tip would be past an edge.
 - **Puzzles** are three shots that can't be changed, each with a goal and a star. They use the
   player's designs, and only a finished run of the puzzle itself wins one. In its result, each cone
   that the goal names says whether it did its part, and if it didn't, what it must do.
-- **Dares** can be won in a run, but not one that the set-up already meets. So laying six cones down
-  and pressing *Go* is no Strike, but laying five down and knocking over a sixth is. The four that
-  are about a design are won at the bench, as soon as it's made.
+- **Dares** can be won in a run or the play after it, but not one that the set-up already meets. So
+  laying six cones down and pressing *Go* is no Strike, but laying five down and knocking over a
+  sixth is. The four that are about a design are won at the bench, as soon as it's made.
 
 ## What's saved
 
@@ -101,6 +113,8 @@ A saved cone that can't be read goes back to its first design, and a notice name
 the saved designs can be read, as when the text isn't JSON, all go back, and one notice says so. The
 stars and the sound setting stay. The notice comes at each visit until the next change, which copies
 the old text to the key `cones.unread`.
+
+Stars that can't be read are lost, with no notice.
 
 ## The rules
 
@@ -124,6 +138,13 @@ the old text to the key `cones.unread`.
 11. Every verdict is true of the run that was played.
 12. A honk frightens no cone that's over 400 mm from the car.
 13. A honk never changes a design or the shot.
+14. One finger can always scroll to every control, by a strip at least 44 pixels across, on an
+    upright phone and in any window from 568 by 320 up. On a sideways phone, the whole lot and its
+    buttons fit on the screen together.
+15. Scrolling never changes a design or the shot, and calls no run off.
+16. In a set-up, moving one thing moves no other, and a thing that's put on free ground stays just
+    there.
+17. Pressing the rest that a cone already starts on never makes a new shot.
 
 The page measures how high the center of weight is at every quarter of a degree of a full turn, to
 1e-12 mm. The marks, the graph and the rocking all come from that one list of heights.
@@ -194,6 +215,12 @@ they give back, is only tested.
 - Rule 9, in the page, at several frame rates, hidden, skipped and after free play. Frames only
   decide how many ticks are shown at a time. It hasn't been compared between browsers, whose sines
   may differ in the last digit.
+- Rule 14, by swiping at five sizes of sideways phone. `test/strips.py` looks for the strip all the
+  way down the page, at sixty sizes.
+- Rule 15, on the sliders. `test/swipes.py` swipes from every control on an upright phone. Touch has
+  only been tried in Chromium's emulation, and on no real phone.
+- Rule 16, on generated moves in crowded shots, and in the page by key, mouse and two fingers.
+- Rule 17, on generated reshapings and presses before and between two runs, and in the page.
 - On generated shots and designs: a run ends, a cone starts on the nearest of its marks, and things
   start apart and inside the edges.
 - A run with honks through its first three seconds ends just as it does with no honk, on two fixed shots.
@@ -204,8 +231,8 @@ they give back, is only tested.
 - The graph's marks don't cover the other kind or its words, and each rest's name takes one line.
 - The sway times, the graph, the dares, the gestures, Undo and saving.
 - Knocks aren't saved up before the first tap, and play after it, and a honk beeps only if *Sound*
-  is on. `test/sound.py` checks that in Chromium, under `stet test --scripts`. No test listens to
-  how they sound.
+  is on, and once for each press, with up to three other fingers down. `test/sound.py` checks that.
+  No test listens to how they sound. The scripts run in Chromium, under `stet test --scripts`.
 
 A cone is a flat shape that only rocks sideways, gravity is about half its real strength, and the
 collisions are tuned for fun and not for accuracy. A cone on an almost level slope is eased
@@ -233,8 +260,9 @@ It's all in `site/src`.
 | State | `workshop`, `setup`, `play`, `stars`, `sound` |
 | Views | `app`, `scenery` and each `_view` |
 
-It uses Stet's look, icons, toasts, tooltips, shortcuts and undo. It leaves three parts that might
+It uses Stet's look, icons, toasts, tooltips, shortcuts and undo. It leaves four parts that might
 have fitted. The row of cones and the switch to shots aren't widgets/tabs, which would take the
 arrow keys from the car whenever one had just been pressed. Dragging isn't extra/gestures, which
 joins several fingers into one motion, where here each holds its own thing. The result isn't
 extra/data_table, since it's a row of pictures in the tiles' order, with nothing to sort or search.
+The sliders aren't widgets/range_slider, which has two thumbs, and takes a touch as the browser does.
