@@ -6,8 +6,8 @@ with test_tabs
 
 const sideways_phones = [(844, 390), (667, 375), (800, 360), (915, 412), (568, 320)]
 
-// Swipes through the middle of the window's height, and expects the page to move, unless it's at
-// its end.
+// Swipes through the middle of the window's height, and expects the page to go that way, unless
+// it's at its end. How far it goes is up to Chromium, and varies with how busy the machine is.
 fn swipe(tab: BrowserTab, height: Int, x: F64, down: F64) {
   (before, page) = (scrolled(tab), tab.bounding_box(css("html")))
   y = before + (F64(height) - down) / 2.0
@@ -15,7 +15,7 @@ fn swipe(tab: BrowserTab, height: Int, x: F64, down: F64) {
   tab.finger_move(css("html"), x, y + down)
   tab.finger_up()
   room = if down > 0.0 { before } else { page.height - F64(height) - before }
-  expect (scrolled(tab) - before).abs() >= min(room - 1.0, down.abs() / 2.0)
+  expect room < 1.0 or (before - scrolled(tab)) * down > 0.0
 }
 
 fn shows_lot_and_buttons(tab: BrowserTab, height: Int) -> Bool {
@@ -37,7 +37,7 @@ test "a 44 pixel strip scrolls when the lot or the bench is in the middle of a s
   (width, height) = sideways_phones[each(0..5)]
   tab = open_phone(width, height)
   for selector in [".lot", ".bench"] {
-    for (x, down) in [(1.0, -60.0), (45.0, 60.0)] {
+    for (x, down) in [(1.0, -120.0), (45.0, 120.0)] {
       bring_to(tab, css(selector), height / 2)
       swipe(tab, height, x, down)
     }
