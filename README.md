@@ -265,4 +265,4 @@ have fitted. The row of cones and the switch to shots aren't widgets/tabs, which
 arrow keys from the car whenever one had just been pressed. Dragging isn't extra/gestures, which
 joins several fingers into one motion, where here each holds its own thing. The result isn't
 extra/data_table, since it's a row of pictures in the tiles' order, with nothing to sort or search.
-The sliders aren't widgets/range_slider, which has two thumbs, and takes a touch as the browser does.
+The sliders aren't widgets/range_slider, which has two thumbs and the browser's way with a touch.
