@@ -1,5 +1,5 @@
 import test_tabs { becomes_true, css, open_tab, wait }
-import ./helpers { car, hub, numbers, tilt }
+import ./helpers/readers { car, hub, numbers, tilt }
 
 with test_tabs
 

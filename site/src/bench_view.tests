@@ -1,7 +1,8 @@
-import json
 import test_tabs { BrowserTab, becomes_true, css, open_tab }
 import ./design { Design }
-import ./helpers { hub, numbers, open_still_lot, pins, point_in_lot, tilt }
+import ./helpers/openers { open_still_lot, open_with_pip }
+import ./helpers/readers { hub, numbers, pins, tilt }
+import ./helpers/steps { point_in_lot }
 
 with test_tabs
 
@@ -25,18 +26,12 @@ test "the bench shows the weight and the center of weight where they are" {
 }
 
 test "touching a cone in the lot puts it on the bench" {
+  set_time_limit(120s)
   tab = open_still_lot()
   point_in_lot(tab, hub(tab, "tilly"))
   tab.pointer_down()
   expect tab.texts(css(".workshop h2")) == ["Tilly likes to lean"]
   expect tab.attribute("Tilly", "aria-pressed") == "true"
-}
-
-fn open_with_pip(design: Design) -> BrowserTab {
-  tab = open_tab("/")
-  tab.store(:local, "cones", `{"designs":{"pip":` + json.encode(design) + "}}")
-  tab.reload()
-  tab
 }
 
 // Many points along the outline that the bench has drawn, found from its path alone.

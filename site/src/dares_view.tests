@@ -1,5 +1,6 @@
 import test_tabs { css, open_tab, wait }
 import ./cast { Member }
+import ./helpers/steps { lighten_and_lay_down }
 
 with test_tabs
 
@@ -18,12 +19,7 @@ test "waking Flop up wins a star, which is announced once and then kept" {
 test "laying every cone down wins the strike and the nap" {
   tab = open_tab("/")
   tab.set_frame_rate(20)
-  for member in Member.all {
-    tab.click(member.title)
-    tab.type("Heaviness", "20")
-    tab.click(css(".rests li:last-child button"))
-  }
-
+  lighten_and_lay_down(tab, Member.all)
   wait(5s)
   expect tab.texts(css(".won b")) == ["Strike", "Nap time"]
   expect tab.texts(css(".dares h2")) == ["Dares 2 of 6"]

@@ -1,5 +1,8 @@
 import test_tabs { BrowserTab, css, open_tab, wait }
-import ./helpers { change_pip, numbers, open_still_lot, open_with_pip, thin, tilt, top_heavy }
+import ./helpers/openers { open_still_lot, open_with_pip }
+import ./helpers/readers { numbers, tilt }
+import ./helpers/samples { thin, top_heavy }
+import ./helpers/steps { save_design }
 import ./recipes { assortment }
 
 with test_tabs
@@ -62,7 +65,7 @@ test "every sort of cone's marks are at their angles, clear of the other kind an
   set_time_limit(120s)
   tab = open_tab("/")
   for cone in assortment() {
-    change_pip(tab, cone.design)
+    save_design(tab, :pip, cone.design)
     expect not has_covered_sign(tab)
 
     line = tab.bounding_box(css(".skyline"))

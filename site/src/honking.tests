@@ -1,10 +1,9 @@
 // The horn, as it's used in the page.
 import test_tabs { BrowserTab, css, open_tab, wait }
 import ./cast { Member, first_design }
-import ./helpers {
-  car, hub, numbers, open_five_back, open_phone, open_still_lot, point_in_lot, scene, skip_a_run,
-  tilt, verdicts, watch_to_end,
-}
+import ./helpers/openers { open_five_back, open_phone, open_set_up, open_still_lot }
+import ./helpers/readers { car, hub, numbers, place, scene, tilt, verdicts }
+import ./helpers/steps { point_in_lot, skip_a_run, watch_to_end }
 import ./vector { Vector }
 
 with test_tabs
@@ -13,14 +12,6 @@ fn open_quiet_lot() -> BrowserTab {
   tab = open_still_lot()
   tab.click("Sound")
   tab.set_frame_rate(50)
-  tab
-}
-
-fn open_set_up() -> BrowserTab {
-  tab = open_tab("/")
-  tab.set_frame_rate(50)
-  tab.click("Sound")
-  tab.click("Set up a shot")
   tab
 }
 
@@ -88,7 +79,7 @@ test "five quick honks lift Pip no higher than one, and a held H honks once" {
 
 test "a cone that's held by its base doesn't hop, in free play or in a set-up" {
   set_time_limit(120s)
-  tab = if each(true, false) { open_quiet_lot() } else { open_set_up() }
+  tab = if each(true, false) { open_quiet_lot() } else { open_set_up(frame_rate: 50) }
   start = hub(tab, "pip")
   point_in_lot(tab, start + Vector { y: 20.0 })
   tab.pointer_down()
@@ -131,10 +122,10 @@ test "a second finger's honk startles a cone that the first holds, and it's stil
 }
 
 test "in a set-up, Pip hops at 400 mm from the car and not at 405, and stays where it's put" {
-  tab = open_set_up()
+  tab = open_set_up(frame_rate: 50)
   move(tab, "Pip", "up", 85)
   move(tab, "Pip", "right", 70)
-  expect numbers(tab, "[aria-label='Move Pip']", "aria-valuetext") == [570.0, 600.0]
+  expect place(tab, "Pip") == [570.0, 600.0]
   expect_hops(tab, [:pip], () => tab.click("Honk"))
   move(tab, "Pip", "right", 5)
   saved = tab.stored(:local, "shot")
@@ -142,11 +133,11 @@ test "in a set-up, Pip hops at 400 mm from the car and not at 405, and stays whe
   expect tab.stored(:local, "shot") == saved
   tab.reload()
   tab.click("Set up a shot")
-  expect numbers(tab, "[aria-label='Move Pip']", "aria-valuetext") == [575.0, 600.0]
+  expect place(tab, "Pip") == [575.0, 600.0]
 }
 
 test "a honk wakes Flop for a moment, and leaves the bench and the shot alone" {
-  tab = open_set_up()
+  tab = open_set_up(frame_rate: 50)
   move(tab, "the car", "down", 300)
   move(tab, "the car", "right", 130)
   expect car(tab) == Vector { x: 300.0, y: 232.0 + 0.6 * 900.0 }
@@ -159,12 +150,12 @@ test "a honk wakes Flop for a moment, and leaves the bench and the shot alone" {
 }
 
 test "a honk doesn't call a run off, and “Beep!” goes along with the car" {
-  tab = open_set_up()
+  tab = open_set_up(frame_rate: 50)
   move(tab, "the car", "left", 40)
   move(tab, "the car", "down", 390)
   tab.type("Aim", "90")
   tab.type("Power", "2")
-  expect numbers(tab, "[aria-label='Move the car']", "aria-valuetext") == [130.0, 990.0]
+  expect place(tab, "the car") == [130.0, 990.0]
   tab.click("Go")
   wait(100ms)
   tab.click("Honk")
@@ -249,7 +240,7 @@ test "the buttons under the lot stay on one row, from a phone's width up" {
 
 test "a press on the tip of a hopping cone takes that cone" {
   set_time_limit(120s)
-  tab = if each(true, false) { open_quiet_lot() } else { open_set_up() }
+  tab = if each(true, false) { open_quiet_lot() } else { open_set_up(frame_rate: 50) }
   tab.press_in("Tilly", "enter")
   tab.press("h")
   wait(130ms)

@@ -1,5 +1,5 @@
+import ./helpers/samples { first_cones }
 import ./layout { lay_out }
-import ./recipes { first_cones }
 import ./shot { Shot }
 import ./vector { Vector }
 

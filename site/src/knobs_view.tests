@@ -1,5 +1,7 @@
 import test_tabs { css, open_tab, wait }
-import ./helpers { car, drag_on_bench, open_still_lot, pins, reading, tilt }
+import ./helpers/openers { open_still_lot }
+import ./helpers/readers { car, pins, reading, tilt }
+import ./helpers/steps { drag_on_bench }
 
 with test_tabs
 

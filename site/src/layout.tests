@@ -1,6 +1,7 @@
 import ./design { Design }
 import ./hand { things }
-import ./recipes { Crowd, cones_with, first_cones }
+import ./helpers/samples { cones_with, first_cones }
+import ./recipes { Crowd }
 import ./shot { Stand }
 
 const widest = Design { reaches: [84; 5] }

@@ -1,5 +1,6 @@
 import ./cast { first_design }
 import ./design { Design }
+import ./helpers/samples { first_cones }
 import ./recipes { Recipe }
 
 type Move = shove | press(u8, u8, Bool) | drag(u8, u8, Bool) | lift(Bool) | steer(i8, i8)
@@ -21,14 +22,12 @@ fn Lot.make(edit self, cones: [Cone], move: Move) {
   }
 }
 
-const usual_cones = Member.all.map(member => Cone(first_design(member)))
-
 test "after any play, everything stops inside the lot, with each cone on a resting mark" (
   recipe: Recipe,
   moves: [Move; 8],
 ) {
   set_time_limit(120s)
-  var cones = usual_cones, lot = Lot()
+  var cones = first_cones, lot = Lot()
   cones[0] = recipe.cone()
   for move in moves {
     lot.make(cones, move)
@@ -59,7 +58,7 @@ test "a cone falls away from the car that hits it" {
     lot.pose(:pip) = Pose { spot: Member.pip.parking_spot() }
     lot.car.spot = lot.pose(:pip).spot - Vector { x: 200.0 * side }
     lot.car.velocity = Vector { x: 1000.0 * side }
-    lot.advance(usual_cones, 0.15)
+    lot.advance(first_cones, 0.15)
     expect lot.pose(:pip).rocking.tilt * side > 0.5 and lot.pose(:pip).hop > 0.0
   }
 }
@@ -72,21 +71,21 @@ test "a sliding cone passes its knock on to the next" {
     velocity: Vector { x: 900.0 },
   }
 
-  lot.advance(usual_cones, 0.15)
+  lot.advance(first_cones, 0.15)
   expect lot.pose(:dot).rocking.tilt > 0.2 and lot.pose(:pip).spot.x < lot.pose(:dot).spot.x - 100.0
 }
 
 test "a second hand takes the car from the first" {
   var lot = Lot()
-  lot.press(1, lot.hand_at(usual_cones, Vector { x: 200.0, y: 800.0 }))
-  lot.press(2, lot.hand_at(usual_cones, Vector { x: 200.0, y: 350.0 }))
+  lot.press(1, lot.hand_at(first_cones, Vector { x: 200.0, y: 800.0 }))
+  lot.press(2, lot.hand_at(first_cones, Vector { x: 200.0, y: 350.0 }))
   expect lot.hands.keys() == [2]
 }
 
 // One cone slides into a still one of the same design, from 130 mm to one side and clear of the
 // rest. Returns how many degrees the hitter tips at most, and then the one that it hits.
 fn tips_in_slide(cone: Cone, hitter: Member, struck: Member, side: F64 = 1.0) -> (F64, F64) {
-  var cones = usual_cones, lot = Lot()
+  var cones = first_cones, lot = Lot()
   cones[Int(hitter)] = cone
   cones[Int(struck)] = cone
   for i, edit pose in lot.poses { pose.spot = Vector { x: 150.0 + 170.0 * F64(i), y: 100.0 } }
@@ -143,7 +142,7 @@ data Outcome { cones: List<Text>, bonks: List<Text>, car: Car }
 
 // The entrants are given their names in order.
 fn pile_up(entrants: [Entrant]) -> Outcome {
-  cones = entrants.map(it => usual_cones[Int(it.like)])
+  cones = entrants.map(it => first_cones[Int(it.like)])
   var lot = Lot {
     poses: entrants.map(it => it.pose()),
     car: Car { spot: Vector { x: 430.0, y: 600.0 }, velocity: Vector { x: 1500.0 } },
@@ -209,7 +208,7 @@ test "any cone that stands straight tips at least as far as a twin that hits it"
 test "two cones in the very same place are pushed apart, and play goes on" {
   var lot = Lot()
   for member in [Member.pip, :dot] { lot.pose(member) = Pose { spot: Member.pip.parking_spot() } }
-  for _ in 0..30 { lot.advance(usual_cones, 1.0) }
+  for _ in 0..30 { lot.advance(first_cones, 1.0) }
 
   (pip, dot) = (lot.pose(:pip), lot.pose(:dot))
   expect pip.is_still() and pip.rocking.tilt == 0.0
@@ -220,7 +219,7 @@ test "two cones in the very same place are pushed apart, and play goes on" {
 test "a cone in the very same place as the car is pushed clear of it" {
   var lot = Lot()
   lot.car.spot = Member.tilly.parking_spot()
-  for _ in 0..30 { lot.advance(usual_cones, 1.0) }
+  for _ in 0..30 { lot.advance(first_cones, 1.0) }
 
   spot = lot.pose(:tilly).spot
   expect lot.is_still() and (spot - lot.car.nearest_to(spot)).length() > 117.9
@@ -235,7 +234,7 @@ fn after_meeting(left_speed: F64, right_speed: F64) -> Lot {
     ],
   }
 
-  lot.advance([usual_cones[0], usual_cones[0]], tick)
+  lot.advance([first_cones[0], first_cones[0]], tick)
   lot
 }
 

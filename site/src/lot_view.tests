@@ -1,5 +1,7 @@
 import test_tabs { becomes_true, css, wait }
-import ./helpers { car, hub, open_still_lot, pins, point_in_lot, tilt }
+import ./helpers/openers { open_still_lot }
+import ./helpers/readers { car, hub, pins, tilt }
+import ./helpers/steps { point_in_lot }
 
 with test_tabs
 

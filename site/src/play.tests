@@ -1,9 +1,9 @@
 import test_tabs { css, open_tab, wait }
 import ./cast { first_design }
 import ./design { Design }
-import ./helpers {
-  car, change_cone, open_five_back, open_still_lot, scene, skip_a_run, tilt, watch_to_end,
-}
+import ./helpers/openers { open_five_back }
+import ./helpers/readers { car, scene, tilt }
+import ./helpers/steps { save_design, skip_a_run, watch_to_end }
 
 with test_tabs
 
@@ -33,7 +33,7 @@ test "setting up holds the lot still, and free play comes back as it was left" {
 test "a shot ends the same way however it's watched, and whatever came before" {
   set_time_limit(120s)
   tab = open_five_back()
-  change_cone(tab, :dozy, Design { ..first_design(:dozy), weight_y: 15 })
+  save_design(tab, :dozy, Design { ..first_design(:dozy), weight_y: 15 })
   start = scene(tab)
   skip_a_run(tab)
   end = scene(tab)

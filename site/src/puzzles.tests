@@ -1,30 +1,26 @@
 import test_tabs { BrowserTab, css, open_tab, wait }
 import ./cast { first_design }
-import ./cone { Cone }
 import ./design { Design }
 import ./hand { things }
-import ./helpers { hub, point_in_lot, scene, skip_a_run, verdicts, watch_to_end }
+import ./helpers/readers { hub, scene, verdicts }
+import ./helpers/samples { cones_with, first_cones, played }
+import ./helpers/steps { point_in_lot, skip_a_run, watch_to_end }
 import ./layout { lay_out }
-import ./recipes { Recipe, cones_with, first_cones }
+import ./recipes { Recipe }
 import ./vector { Vector }
-
-fn is_won_with(puzzle: Puzzle, cones: [Cone]) -> Bool {
-  var run = Run(shot_of(puzzle), cones)
-  run.skip_to_end()
-  puzzle.is_won_by(run)
-}
 
 test "the first designs win no puzzle, and start where it puts them" {
   for puzzle in Puzzle.all {
     lot = lay_out(shot_of(puzzle), first_cones)
     expect things.all(it => lot.spot(it) == shot_of(puzzle).place(it).spot())
-    expect not is_won_with(puzzle, first_cones)
+    expect not puzzle.is_won_by(played(shot_of(puzzle), first_cones))
   }
 }
 
 test "no one cone wins Trading places" (recipe: Recipe) {
   set_time_limit(120s)
-  expect not is_won_with(:trading_places, cones_with(each(Member.pip, :flop), recipe.cone().design))
+  cones = cones_with(each(Member.pip, :flop), recipe.cone().design)
+  expect not Puzzle.trading_places.is_won_by(played(shot_of(:trading_places), cones))
 }
 
 test "a run that would win hasn't won until it's over" {

@@ -1,6 +1,5 @@
 // Generated cones of the sorts that players make. A generated Design alone has five unrelated
 // spokes, and hardly ever comes near a tie.
-import ./cast { Member, first_design }
 import ./cone { Cone }
 import ./design { Design, least_grams, most_grams }
 import ./editing { surprise }
@@ -32,15 +31,6 @@ pub fn Recipe.cone(self) -> Cone {
     Design { ..near, grams: most_grams },
   ]) else slid
   Cone(if @weighting == :before_brink { before } else { past })
-}
-
-pub const first_cones = Member.all.map(member => Cone(first_design(member)))
-
-// The first cones, with one of them reshaped.
-pub fn cones_with(member: Member, design: Design) -> List<Cone> {
-  var cones = first_cones
-  cones[Int(member)] = Cone(design)
-  cones
 }
 
 // A generated shot and its designs. Places are drawn from one corner, so that things often

@@ -1,24 +1,14 @@
 import test_tabs { BrowserTab, css, open_tab, wait }
-import ./cast { first_design }
-import ./design { Design }
-import ./helpers {
-  change_cone, drag_on_bench, hub, numbers, open_five_back, point_in_lot, scene, skip_a_run, tilt,
-  verdicts, watch_to_end,
-}
+import ./helpers/openers { open_five_back }
+import ./helpers/readers { hub, is_labeled, numbers, scene, standing_out, tilt, verdicts }
+import ./helpers/samples { steadier_dozy }
+import ./helpers/steps { drag_on_bench, point_in_lot, save_design, skip_a_run, watch_to_end }
 import ./vector { Vector }
 
 with test_tabs
 
 const up = "Stayed up"
 const five_back: List<Text> = [up, "Knocked down", "Still down", up, up, "Got back up", up, up]
-
-fn standing_out(tab: BrowserTab) -> List<Text> { tab.texts(css(".changed :is(b, strong)")) }
-
-fn is_labeled(tab: BrowserTab) -> Bool { tab.is_visible("before your latest change") }
-
-fn lower_dozys_weight(tab: BrowserTab) {
-  change_cone(tab, :dozy, Design { ..first_design(:dozy), weight_y: 30 })
-}
 
 test "the result shows each cone on its last rest, with its verdict" {
   tab = open_five_back()
@@ -120,7 +110,7 @@ test "the result keeps showing the cones that ran, through any work at the bench
 test "a run that's called off isn't the one that the next is compared with" {
   tab = open_five_back()
   skip_a_run(tab)
-  lower_dozys_weight(tab)
+  save_design(tab, :dozy, steadier_dozy)
   tab.click("Go")
   wait(2s)
   tab.click("Poke")
@@ -168,7 +158,7 @@ test "any push or change calls a run off, with no result" {
     "bench" => tab.press_in("Tip", "up")
     "undo" => tab.press("ctrl+z")
     "aim" => tab.press_in("Aim", "right")
-    "cone elsewhere" => lower_dozys_weight(tab)
+    "cone elsewhere" => save_design(tab, :dozy, steadier_dozy)
     "shot elsewhere" => {
       other = open_tab("/")
       other.click("Set up a shot")
@@ -211,6 +201,6 @@ test "the result fits a phone, and the bench doesn't jump when a change brings b
   skip_a_run(tab)
   expect not tab.overflows_horizontally(css("html, .result ul, .result li"))
   drop = tab.bounding_box(css(".bench")).y - tab.bounding_box(css("h1")).y
-  lower_dozys_weight(tab)
+  save_design(tab, :dozy, steadier_dozy)
   expect (tab.bounding_box(css(".bench")).y - tab.bounding_box(css("h1")).y).is_near(drop, 0.1)
 }

@@ -1,5 +1,7 @@
 import test_tabs { BrowserTab, css, open_tab }
-import ./helpers { change_pip, open_with_pip, thin, top_heavy }
+import ./helpers/openers { open_with_pip }
+import ./helpers/samples { thin, top_heavy }
+import ./helpers/steps { save_design }
 import ./recipes { assortment }
 
 with test_tabs
@@ -27,7 +29,7 @@ test "every sort of cone's rests take one line each, in narrow and wide windows"
   tab = open_tab("/")
   for i, cone in assortment() {
     tab.resize([320, 390, 640, 930, 1280][i % 5], 900)
-    change_pip(tab, cone.design)
+    save_design(tab, :pip, cone.design)
     expect tab.count(css(".rests li")) == cone.rests().size and has_one_line_each(tab)
   }
 }

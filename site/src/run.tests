@@ -1,15 +1,10 @@
 import ./cast { first_design }
 import ./design { Design }
-import ./recipes { Crowd, Recipe, cones_with, first_cones }
+import ./helpers/samples { cones_with, first_cones, played }
+import ./recipes { Crowd, Recipe }
 import ./shot { Place, eighths }
 
 const five_back = Shot { ..Shot.first(), aim: 5 }
-
-fn played(shot: Shot, cones: [Cone]) -> Run {
-  var run = Run(shot, cones)
-  run.skip_to_end()
-  run
-}
 
 fn Run.verdicts(self) -> List<Verdict> { Member.all.map(it => @verdict(it)) }
 
@@ -57,7 +52,8 @@ test "a cone that's never reached is still down, unless it has lost that rest" {
   expect played(shot, with_dozy_weight(30)).verdict(:dozy) == :stayed_up
 }
 
-// The ticket's words, for a cone whose tilt in degrees is known at every moment.
+// The verdicts as README.md words them, for a cone whose tilt in degrees is known at every moment.
+// It checks `Run.verdict`, so it shares no code with that.
 fn plain_verdict(tilts: [F64]) -> Verdict {
   downs = tilts.map(it => it.abs() > 65.0)
   if not downs.has(true) { return :stayed_up }

@@ -1,11 +1,12 @@
 // Which picks of a rest make a new shot, as the result shows it.
-import json
 import test_tabs { BrowserTab, css, open_tab, wait }
 import ./cast { Member }
 import ./cone { Cone }
 import ./design { Design }
-import ./helpers { open_five_back, skip_a_run }
-import ./recipes { first_cones }
+import ./helpers/openers { open_five_back }
+import ./helpers/readers { is_labeled }
+import ./helpers/samples { first_cones, played }
+import ./helpers/steps { save_design, skip_a_run }
 import ./report { Report }
 import ./run { Run }
 import ./shot { Shot }
@@ -28,23 +29,14 @@ table Subject | member: Member {
 data Step { subject: Subject, shape: Shape, is_pressed: Bool }
 type Steps = List<Step> where it.size <= 6
 
-data Designs { designs: Map<Text, Design> = Map() }
-Designs is json.Json
-
-fn Designs.reshape(edit self, tab: BrowserTab, member: Member, shape: Shape) {
-  @designs[member.name] = shape.design
-  tab.store(:local, "cones", json.encode(self))
-  wait(20ms)
-}
-
 fn press_picked_rest(tab: BrowserTab, member: Member) {
   tab.click(member.title)
   tab.click(css(".rests [aria-pressed=true]"))
 }
 
-fn Designs.work(edit self, tab: BrowserTab, steps: [Step]) {
+fn work(tab: BrowserTab, steps: [Step]) {
   for step in steps {
-    @reshape(tab, step.subject.member, step.shape)
+    save_design(tab, step.subject.member, step.shape.design)
     if step.is_pressed { press_picked_rest(tab, step.subject.member) }
   }
 }
@@ -57,8 +49,8 @@ fn open_gentle_shot() -> BrowserTab {
 }
 
 // Changes Brick's verdict, which then stands out only if it's the same shot.
-fn Designs.is_same_shot(edit self, tab: BrowserTab) -> Bool {
-  @reshape(tab, :brick, :floppy)
+fn counts_as_same_shot(tab: BrowserTab) -> Bool {
+  save_design(tab, :brick, Shape.floppy.design)
   skip_a_run(tab)
   tab.texts(css(".changed b")).has("Brick")
 }
@@ -73,12 +65,6 @@ fn take_steps(edit shot: Shot, edit cones: List<Cone>, edit report: Report?, ste
   }
 }
 
-fn report_of(shot: Shot, cones: [Cone], previous: Report?) -> Report {
-  var run = Run(shot, cones)
-  run.skip_to_end()
-  Report(run, previous)
-}
-
 test "pressing the rest that a cone starts on never makes a new shot, among any reshaping" (
   before: Steps,
   pressed: Subject,
@@ -87,7 +73,7 @@ test "pressing the rest that a cone starts on never makes a new shot, among any 
   set_time_limit(120s)
   var shot = Shot { ..Shot.first(), power: 1 }, cones = first_cones, report: Report? = none
   take_steps(edit shot, edit cones, edit report, before)
-  first = report_of(shot, cones, none)
+  first = Report(played(shot, cones), none)
   report = copy first
 
   var same = copy shot
@@ -97,48 +83,45 @@ test "pressing the rest that a cone starts on never makes a new shot, among any 
 
   take_steps(edit shot, edit cones, edit report, after)
   cones[Int(Member.brick)] = Cone(Shape.floppy.design)
-  expect report_of(shot, cones, report).fates[Int(Member.brick)].was == :stayed_up
+  expect Report(played(shot, cones), report).fates[Int(Member.brick)].was == :stayed_up
 }
 
 test "in the page, presses among reshapings of one cone or two make no new shot" with test_tabs {
   set_time_limit(120s)
   tab = open_gentle_shot()
-  var designs = Designs {}
   skip_a_run(tab)
-  designs.work(tab, [
+  work(tab, [
     Step { subject: :pip, shape: each(Shape.dozy, :leaning, :floppy), is_pressed: true },
     Step { subject: each(Subject.pip, :dozy), shape: :lopsided, is_pressed: true },
     Step { subject: :pip, shape: :light, is_pressed: false },
   ])
-  expect designs.is_same_shot(tab)
+  expect counts_as_same_shot(tab)
 }
 
 test "pressing a rest that only came between two runs makes no new shot" with test_tabs {
   tab = open_gentle_shot()
   presser = if each(true, false) { tab } else { open_tab("/") }
   presser.click("Set up a shot")
-  var designs = Designs {}
   skip_a_run(tab)
-  designs.reshape(tab, :dozy, :floppy)
+  save_design(tab, :dozy, Shape.floppy.design)
   press_picked_rest(presser, :dozy)
   wait(100ms)
-  designs.reshape(tab, :dozy, :dozy)
-  expect designs.is_same_shot(tab)
+  save_design(tab, :dozy, Shape.dozy.design)
+  expect counts_as_same_shot(tab)
 }
 
 test "picking another rest makes a new shot, even if a run's cone lacks it" with test_tabs {
   tab = open_gentle_shot()
-  var designs = Designs {}
   (first, second) = each((Shape.snappy, Shape.dozy), (:dozy, :snappy), (:dozy, :dozy))
-  designs.reshape(tab, :pip, first)
+  save_design(tab, :pip, first.design)
   skip_a_run(tab)
-  designs.reshape(tab, :pip, :dozy)
+  save_design(tab, :pip, Shape.dozy.design)
   tab.click("Set up a shot")
   tab.click(css(".rests li:first-child button"))
   if each(true, false) { press_picked_rest(tab, :pip) }
-  designs.reshape(tab, :pip, second)
-  expect tab.is_visible("before your latest change")
-  expect not designs.is_same_shot(tab)
+  save_design(tab, :pip, second.design)
+  expect is_labeled(tab)
+  expect not counts_as_same_shot(tab)
 }
 
 test "pressing the picked rest in another tab doesn't disturb a run" with test_tabs {
@@ -151,5 +134,5 @@ test "pressing the picked rest in another tab doesn't disturb a run" with test_t
   other.close()
   wait(100ms)
   tab.click("Skip")
-  expect tab.is_visible("What happened") and not tab.is_visible("before your latest change")
+  expect tab.is_visible("What happened") and not is_labeled(tab)
 }

@@ -1,6 +1,8 @@
 // Getting round the page with one finger.
 import test_tabs { BrowserTab, css, wait }
-import ./helpers { bring_to, car, open_phone, reading, scrolled }
+import ./helpers/openers { open_phone }
+import ./helpers/readers { car, reading, scrolled }
+import ./helpers/steps { bring_to }
 
 with test_tabs
 

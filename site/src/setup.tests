@@ -1,21 +1,20 @@
 import test_tabs { BrowserTab, css, open_tab, wait }
-import ./helpers { open_five_back }
+import ./helpers/openers { open_five_back }
+import ./helpers/readers { aim_and_power, notices }
 
 with test_tabs
 
-fn settings(tab: BrowserTab) -> List<Text> { tab.texts(css(".shot output")) }
-
 test "the aim goes all the way round, a degree at a time" {
   tab = open_five_back()
-  expect settings(tab) == ["Right, 5° back", "10"]
+  expect aim_and_power(tab) == ["Right, 5° back", "10"]
   tab.type("Aim", "-90")
-  expect settings(tab)[0] == "Straight forward"
+  expect aim_and_power(tab)[0] == "Straight forward"
   tab.type("Aim", "180")
-  expect settings(tab)[0] == "Left"
+  expect aim_and_power(tab)[0] == "Left"
   tab.click("Turn 1° counterclockwise")
-  expect settings(tab)[0] == "Left, 1° forward"
+  expect aim_and_power(tab)[0] == "Left, 1° forward"
   for _ in 0..3 { tab.click("Turn 1° clockwise") }
-  expect settings(tab)[0] == "Left, 2° back"
+  expect aim_and_power(tab)[0] == "Left, 2° back"
 }
 
 test "the shot outlasts a reload, until Start over" {
@@ -23,11 +22,11 @@ test "the shot outlasts a reload, until Start over" {
   tab.type("Power", "6")
   tab.reload()
   tab.click("Set up a shot")
-  expect settings(tab) == ["Right, 5° back", "6"]
+  expect aim_and_power(tab) == ["Right, 5° back", "6"]
   tab.click("Start over")
   tab.reload()
   tab.click("Set up a shot")
-  expect settings(tab) == ["Right", "10"]
+  expect aim_and_power(tab) == ["Right", "10"]
 }
 
 test "two tabs keep each other's changes to the shot" {
@@ -36,7 +35,8 @@ test "two tabs keep each other's changes to the shot" {
   second.type("Power", "3")
   first.click("Turn 1° clockwise")
   wait(100ms)
-  expect settings(first) == ["Right, 4° back", "3"] and settings(second) == settings(first)
+  expect aim_and_power(first) == ["Right, 4° back", "3"]
+    and aim_and_power(second) == aim_and_power(first)
 }
 
 test "a shot can still be changed when nothing can be saved" {
@@ -44,7 +44,7 @@ test "a shot can still be changed when nothing can be saved" {
   tab.set_storage_full(true)
   for _ in 0..2 { tab.click("Turn 1° clockwise") }
   tab.type("Power", "6")
-  expect settings(tab) == ["Right, 3° back", "6"]
+  expect aim_and_power(tab) == ["Right, 3° back", "6"]
 }
 
 test "a damaged shot goes back to the first, with a notice, and costs no design or star" {
@@ -64,13 +64,12 @@ test "a damaged shot goes back to the first, with a notice, and costs no design 
   tab.store(:local, "dares", `["fidget"]`)
   tab.store(:local, "shot", bad)
   tab.reload()
-  expect tab.texts(css("[data-kind=warning]"))
-    == ["The saved shot couldn’t be read, so it’s back to the first shot. ×"]
+  expect notices(tab) == ["The saved shot couldn’t be read, so it’s back to the first shot."]
   expect tab.value("Heaviness") == "100" and tab.texts(css(".won b")) == ["Fidget"]
   tab.click("Set up a shot")
-  expect settings(tab) == ["Right", "10"]
+  expect aim_and_power(tab) == ["Right", "10"]
 
   tab.type("Power", "6")
   tab.reload()
-  expect tab.count(css("[data-kind=warning]")) == 0 and tab.stored(:local, "shot.unread") == bad
+  expect notices(tab).is_empty() and tab.stored(:local, "shot.unread") == bad
 }

@@ -1,24 +1,15 @@
 import test_tabs { BrowserTab, css, open_tab, wait }
 import ./cast { Member, first_design }
 import ./design { Design }
-import ./helpers {
-  car, change_cone, change_pip, drag_on_bench, hub, numbers, open_five_back, point_in_lot, scene,
-  skip_a_run, tilt, verdicts,
+import ./helpers/openers { open_five_back, open_set_up }
+import ./helpers/readers { aim_and_power, car, hub, numbers, place, scene, tilt, verdicts }
+import ./helpers/samples { steadier_dozy }
+import ./helpers/steps {
+  drag_on_bench, lighten_and_lay_down, point_in_lot, save_design, skip_a_run,
 }
 import ./vector { Vector }
 
 with test_tabs
-
-fn open_set_up() -> BrowserTab {
-  tab = open_five_back()
-  tab.click("Start over")
-  tab
-}
-
-// Where a thing stands, in millimeters from the left and from the back.
-fn place(tab: BrowserTab, name: Str) -> List<F64> {
-  numbers(tab, "[aria-label='Move {name}']", "aria-valuetext")
-}
 
 fn carry(tab: BrowserTab, from: Vector, across: F64, forward: F64) {
   point_in_lot(tab, from)
@@ -81,7 +72,7 @@ test "picking the rest that a cone started on anyway is still the same shot" {
   tab.click("Dozy")
   tab.click("107.25° left")
   tab.click("Upright")
-  change_cone(tab, :dozy, Design { ..first_design(:dozy), weight_y: 30 })
+  save_design(tab, :dozy, steadier_dozy)
   skip_a_run(tab)
   expect tab.texts(css(".changed b")) == ["Dozy"]
 }
@@ -94,7 +85,7 @@ test "cones that have come to overlap start apart, and later where they were put
   expect place(tab, "Dot") == [610.0, 685.0] and tab.attribute("Dot", "aria-pressed") == "true"
   tab.type("Power", "1")
 
-  change_pip(tab, Design { reaches: [84; 5] })
+  save_design(tab, :pip, Design { reaches: [84; 5] })
   expect hub(tab, "dot").x - hub(tab, "pip").x >= 84.0 + 48.0
   (pip, dot) = (hub(tab, "pip"), hub(tab, "dot"))
 
@@ -103,7 +94,7 @@ test "cones that have come to overlap start apart, and later where they were put
   skip_a_run(tab)
   expect verdicts(tab)[0] == "Stayed up" and verdicts(tab)[4] == "Stayed up"
   expect hub(tab, "pip") == pip and hub(tab, "dot") == dot
-  change_pip(tab, Design {})
+  save_design(tab, :pip, Design {})
   expect place(tab, "Pip") == [500.0, 685.0] and place(tab, "Dot") == [610.0, 685.0]
 }
 
@@ -222,7 +213,7 @@ test "the arrow follows the aim and the power, and its knob sets them" {
   tab = open_set_up()
   expect numbers(tab, ".aim-knob", "transform") == [620.0, 592.0]
   carry(tab, Vector { x: 620.0, y: 592.0 }, -450.0, -252.0)
-  expect tab.texts(css(".shot output")) == ["Straight back", "4"]
+  expect aim_and_power(tab) == ["Straight back", "4"]
   expect numbers(tab, ".aim-knob", "transform") == [170.0, 440.8]
   expect numbers(tab, ".arrow", "transform").last() == -90.0
   expect tab.texts(css(".aim-knob")) == ["4"] and place(tab, "the car") == [170.0, 600.0]
@@ -231,14 +222,6 @@ test "the arrow follows the aim and the power, and its knob sets them" {
   expect tab.value("Power") == "4"
   tab.click("Go")
   expect tab.count(css(".arrow")) == 0
-}
-
-fn lighten_and_lay_down(tab: BrowserTab, members: [Member]) {
-  for member in members {
-    tab.click(member.title)
-    tab.type("Heaviness", "20")
-    tab.click(css(".rests li:last-child button"))
-  }
 }
 
 test "laying every cone down in a set-up wins no dare, whatever comes next" {

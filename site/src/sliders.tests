@@ -1,10 +1,12 @@
 // Aim, Power and Heaviness, on a phone.
 import test_tabs { BrowserTab, css }
-import ./helpers { bring_to, hub, open_phone, scrolled, verdicts, watch_to_end }
+import ./helpers/openers { open_phone }
+import ./helpers/readers { hub, scrolled, verdicts }
+import ./helpers/steps { bring_to, watch_to_end }
 
 with test_tabs
 
-fn open_set_up() -> BrowserTab {
+fn open_set_up_on_phone() -> BrowserTab {
   tab = open_phone(390, 844)
   tab.click("Set up a shot")
   tab
@@ -32,7 +34,7 @@ fn swipe_up(tab: BrowserTab, slider: Str) {
 
 test "a swipe that starts on a slider scrolls the page, and changes nothing" {
   set_time_limit(120s)
-  tab = open_set_up()
+  tab = open_set_up_on_phone()
   for slider in ["Aim", "Power", "Heaviness"] {
     swipe_up(tab, slider)
     expect readings(tab) == ["Right", "10", "200 g"] and thumbs(tab) == ["0", "10", "200"]
@@ -46,7 +48,7 @@ test "a swipe that starts on a slider scrolls the page, and changes nothing" {
 
 test "a swipe that starts on a slider doesn't call a run off" {
   set_time_limit(120s)
-  tab = open_set_up()
+  tab = open_set_up_on_phone()
   tab.click("Go")
   for slider in ["Aim", "Heaviness"] { swipe_up(tab, slider) }
   expect tab.is_enabled("Skip")
@@ -57,7 +59,7 @@ test "a swipe that starts on a slider doesn't call a run off" {
 
 test "a finger that lands on a slider while another is scrolling doesn't set it" {
   set_time_limit(120s)
-  tab = open_set_up()
+  tab = open_set_up_on_phone()
   slide(tab, "Aim", 0.2, 0.0, -120.0)
   tab.finger_down("Power", 10.0, 12.0, finger: 2)
   tab.finger_up(finger: 2)
@@ -67,7 +69,7 @@ test "a finger that lands on a slider while another is scrolling doesn't set it"
 
 test "a tap on a slider, a drag along it and the keys set it" {
   set_time_limit(120s)
-  tab = open_set_up()
+  tab = open_set_up_on_phone()
   slide(tab, "Power", 0.02, 0.0, 0.0)
   tab.finger_up()
   expect readings(tab) == ["Right", "1", "200 g"]
@@ -89,7 +91,7 @@ test "a tap on a slider, a drag along it and the keys set it" {
 }
 
 test "a mouse sets a slider as soon as it's pressed, and drags it whichever way it strays" {
-  tab = open_set_up()
+  tab = open_set_up_on_phone()
   tab.point_at("Power", 2.0, 12.0)
   tab.pointer_down()
   expect readings(tab)[1] == "1"
@@ -100,7 +102,7 @@ test "a mouse sets a slider as soon as it's pressed, and drags it whichever way 
 
 test "a finger on Heaviness never changes a cone that's put on the bench after it landed" {
   set_time_limit(120s)
-  tab = open_set_up()
+  tab = open_set_up_on_phone()
   bring_to(tab, "Heaviness", 600)
   (has_slid, slides_on) = (each(true, false), each(true, false))
   slide(tab, "Heaviness", 0.6, if has_slid { -100.0 } else { 0.0 }, 0.0)

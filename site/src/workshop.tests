@@ -1,5 +1,6 @@
 import test_tabs { BrowserTab, css, open_tab, wait }
-import ./helpers { drag_on_bench, open_with_saved, reading }
+import ./helpers/readers { notices, reading }
+import ./helpers/steps { drag_on_bench }
 
 with test_tabs
 
@@ -74,8 +75,11 @@ test "a saved cone that's impossible is ignored" {
 const with_bad_dozy = `{"designs":{"pip":{"grams":100},"dozy":{"height":999}}}`
 const about_dozy = "Dozy couldn’t be read from what was saved, and is back to its first design."
 
-fn notices(tab: BrowserTab) -> List<Text> {
-  tab.texts(css("[data-kind=warning]")).map(it => it.replace(" ×", ""))
+fn open_with_saved(text: Str) -> BrowserTab {
+  tab = open_tab("/")
+  tab.store(:local, "cones", text)
+  tab.reload()
+  tab
 }
 
 test "a saved cone that can't be read doesn't cost the others" {

@@ -1,5 +1,6 @@
 import test_tabs { css, open_tab, wait }
-import ./helpers { numbers, open_still_lot, tilt }
+import ./helpers/openers { open_still_lot }
+import ./helpers/readers { numbers, tilt }
 
 with test_tabs
 
