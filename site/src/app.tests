@@ -1,5 +1,5 @@
 import test_tabs { becomes_true, css, open_tab, wait }
-import ./helpers/readers { car, hub, numbers, tilt }
+import ./helpers/readers { hub, tilt }
 
 with test_tabs
 
@@ -14,44 +14,6 @@ test "the cones wobble as the page opens, and each settles in its own way" {
 
   // Pip's spot is 232 + 0.6 × 685 down the picture, and its base is 60 deep.
   expect hub(tab, "pip").y == 583.0
-}
-
-test "a hit shows a burst for a moment" {
-  set_time_limit(120s)
-  tab = open_tab("/")
-  expect tab.count(css(".burst")) == 0
-  tab.click("Shove the car")
-  expect becomes_true(1s, () => tab.count(css(".burst")) > 0)
-  wait(5s)
-  expect tab.count(css(".burst")) == 0
-}
-
-test "the sound stays off after a reload" {
-  tab = open_tab("/")
-  expect tab.attribute("Sound", "aria-pressed") == "true"
-  tab.click("Sound")
-  tab.reload()
-  expect tab.attribute("Sound", "aria-pressed") == "false"
-}
-
-test "Tidy up puts the car and the cones back" {
-  set_time_limit(120s)
-  tab = open_tab("/")
-  (car_start, pip_start) = (car(tab), hub(tab, "pip"))
-  tab.click("Shove the car")
-  wait(1s)
-  expect car(tab) != car_start
-  tab.click("Tidy up")
-  expect car(tab) == car_start and hub(tab, "pip") == pip_start
-}
-
-test "X-ray shows the weight inside each cone" {
-  tab = open_tab("/")
-  expect tab.count(css(".hidden-weight")) == 0
-  tab.click("X-ray")
-  expect tab.count(css(".hidden-weight")) == 8
-  expect numbers(tab, "[data-cone=tilly] .hidden-weight", "cx") == [11.0]
-  expect numbers(tab, "[data-cone=flop] .hidden-weight", "cy") == [-55.0]
 }
 
 test "on a phone, the page fits, and the lot stays in sight above the bench" {

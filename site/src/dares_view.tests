@@ -1,5 +1,6 @@
 import test_tabs { css, open_tab, wait }
 import ./cast { Member }
+import ./helpers/openers { open_five_back, open_set_up }
 import ./helpers/steps { lighten_and_lay_down }
 
 with test_tabs
@@ -23,4 +24,26 @@ test "laying every cone down wins the strike and the nap" {
   wait(5s)
   expect tab.texts(css(".won b")) == ["Strike", "Nap time"]
   expect tab.texts(css(".dares h2")) == ["Dares 2 of 6"]
+}
+
+test "laying every cone down in a set-up wins no dare, whatever comes next" {
+  tab = open_set_up()
+  tab.set_frame_rate(20)
+  tab.type("Power", "1")
+  lighten_and_lay_down(tab, Member.all)
+  tab.click("Go")
+  each(wait(2s), tab.click("Skip"), tab.press("up"), tab.click("Free play"))
+  tab.click("Poke")
+  wait(300ms)
+  expect tab.texts(css(".dares h2")) == ["Dares 0 of 6"]
+}
+
+test "a run that knocks the sixth cone down wins the strike, watched or skipped" {
+  tab = open_five_back()
+  tab.set_frame_rate(4)
+  lighten_and_lay_down(tab, [:flop, :tilly, :dot, :bumble, :brick])
+  expect tab.count(css(".won")) == 0
+  tab.click("Go")
+  each(wait(8s), tab.click("Skip"))
+  expect tab.texts(css(".won b")) == ["Strike"]
 }

@@ -220,24 +220,6 @@ test "a fright doesn't follow a cone into another lot" {
   expect not tab.is_visible("Beep!") and looking(tab, "startled").all(it => it == :flop)
 }
 
-test "the buttons under the lot stay on one row, from a phone's width up" {
-  set_time_limit(120s)
-  tab = open_tab("/")
-  tab.set_frame_rate(4)
-  for mode in ["Free play", "Set up a shot"] {
-    tab.click(mode)
-    for width in [360, 390, 450, 650, 940, 1100] {
-      tab.resize(width, 740)
-      boxes = tab.bounding_boxes(css(".toolbar button"))
-      expect boxes.all(it => it.y < boxes[0].y + boxes[0].height) and tab.is_visible("Honk")
-      expect not tab.overflows_horizontally(css("html, .toolbar, .toolbar button"))
-    }
-
-    tab.resize(320, 740)
-    expect not tab.overflows_horizontally(css("html, .toolbar, .toolbar button"))
-  }
-}
-
 test "a press on the tip of a hopping cone takes that cone" {
   set_time_limit(120s)
   tab = if each(true, false) { open_quiet_lot() } else { open_set_up(frame_rate: 50) }

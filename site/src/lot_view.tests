@@ -1,6 +1,6 @@
-import test_tabs { becomes_true, css, wait }
+import test_tabs { becomes_true, css, open_tab, wait }
 import ./helpers/openers { open_still_lot }
-import ./helpers/readers { car, hub, pins, tilt }
+import ./helpers/readers { car, hub, numbers, pins, tilt }
 import ./helpers/steps { point_in_lot }
 
 with test_tabs
@@ -167,4 +167,23 @@ test "a held cone can be hit by the car and reshaped, and still ends on a mark" 
   tab.pointer_up()
   wait(20s)
   expect pins(tab, "stable").has(tilt(tab, "pip"))
+}
+
+test "a hit shows a burst for a moment" {
+  set_time_limit(120s)
+  tab = open_tab("/")
+  expect tab.count(css(".burst")) == 0
+  tab.click("Shove the car")
+  expect becomes_true(1s, () => tab.count(css(".burst")) > 0)
+  wait(5s)
+  expect tab.count(css(".burst")) == 0
+}
+
+test "X-ray shows the weight inside each cone" {
+  tab = open_tab("/")
+  expect tab.count(css(".hidden-weight")) == 0
+  tab.click("X-ray")
+  expect tab.count(css(".hidden-weight")) == 8
+  expect numbers(tab, "[data-cone=tilly] .hidden-weight", "cx") == [11.0]
+  expect numbers(tab, "[data-cone=flop] .hidden-weight", "cy") == [-55.0]
 }

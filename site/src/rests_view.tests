@@ -1,5 +1,6 @@
-import test_tabs { BrowserTab, css, open_tab }
-import ./helpers/openers { open_with_pip }
+import test_tabs { BrowserTab, css, open_tab, wait }
+import ./helpers/openers { open_still_lot, open_with_pip }
+import ./helpers/readers { tilt }
 import ./helpers/samples { thin, top_heavy }
 import ./helpers/steps { save_design }
 import ./recipes { assortment }
@@ -31,5 +32,19 @@ test "every sort of cone's rests take one line each, in narrow and wide windows"
     tab.resize([320, 390, 640, 930, 1280][i % 5], 900)
     save_design(tab, :pip, cone.design)
     expect tab.count(css(".rests li")) == cone.rests().size and has_one_line_each(tab)
+  }
+}
+
+test "a cone stays in each way of resting that's listed for it" {
+  tab = open_still_lot()
+  tab.click("Brick")
+  names = tab.texts(css(".rests li"))
+  expect names.size == 5
+  for name in names {
+    tab.click(name)
+    wait(3s)
+    (degrees, side) = name.cut_text("° ")
+    expected = if name == "Upright" { 0.0 } else { degrees.to_float() else panic("no angle") }
+    expect tilt(tab, "brick") == if side == "left" { -expected } else { expected }
   }
 }

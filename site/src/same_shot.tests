@@ -4,8 +4,8 @@ import ./cast { Member }
 import ./cone { Cone }
 import ./design { Design }
 import ./helpers/openers { open_five_back }
-import ./helpers/readers { is_labeled }
-import ./helpers/samples { first_cones, played }
+import ./helpers/readers { is_labeled, standing_out, tilt, verdicts }
+import ./helpers/samples { first_cones, played, steadier_dozy }
 import ./helpers/steps { save_design, skip_a_run }
 import ./report { Report }
 import ./run { Run }
@@ -135,4 +135,57 @@ test "pressing the picked rest in another tab doesn't disturb a run" with test_t
   wait(100ms)
   tab.click("Skip")
   expect tab.is_visible("What happened") and not is_labeled(tab)
+}
+
+test "picking the rest that a cone started on anyway is still the same shot" with test_tabs {
+  tab = open_five_back()
+  skip_a_run(tab)
+  tab.click("Set up again")
+  tab.click("Dozy")
+  tab.click("107.25° left")
+  tab.click("Upright")
+  save_design(tab, :dozy, steadier_dozy)
+  skip_a_run(tab)
+  expect tab.texts(css(".changed b")) == ["Dozy"]
+}
+
+test "pressing the rest that's already picked doesn't label the result, but another rest does"
+    with test_tabs {
+  tab = open_five_back()
+  tab.click("Start over")
+  skip_a_run(tab)
+  tab.click("Set up again")
+  tab.click("Upright")
+  expect not is_labeled(tab)
+  tab.click("Flop")
+  tab.click("107° left")
+  expect is_labeled(tab)
+}
+
+test "pressing the rest that a reshaped cone starts on doesn't stop a verdict from standing out"
+    with test_tabs {
+  tab = open_five_back()
+  tab.click("Tilly")
+  tab.click("18.25° right")
+  tab.type("Heaviness", "200")
+  expect tab.texts(css(".rests [aria-pressed=true]")) == ["18.75° right"]
+  skip_a_run(tab)
+  expect verdicts(tab)[1] == "Knocked down"
+  tab.click("Set up again")
+  tab.click("18.75° right")
+  expect not is_labeled(tab)
+  tab.click("Dozy")
+  for _ in 0..4 { tab.press_in("Weight", "shift+down") }
+  skip_a_run(tab)
+  expect verdicts(tab)[1] == "Got back up" and standing_out(tab) == ["Dozy", "Was “Knocked down”"]
+}
+
+test "a press on the rest that's already picked is the pick when the cone is next reshaped"
+    with test_tabs {
+  tab = open_five_back()
+  tab.click("Flop")
+  is_pressed = each(true, false)
+  if is_pressed { tab.click("107° right") }
+  tab.type("Heaviness", "110")
+  expect (tilt(tab, "flop") > 0.0) == is_pressed
 }

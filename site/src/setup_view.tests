@@ -1,12 +1,8 @@
 import test_tabs { BrowserTab, css, open_tab, wait }
-import ./cast { Member, first_design }
 import ./design { Design }
-import ./helpers/openers { open_five_back, open_set_up }
+import ./helpers/openers { open_set_up }
 import ./helpers/readers { aim_and_power, car, hub, numbers, place, scene, tilt, verdicts }
-import ./helpers/samples { steadier_dozy }
-import ./helpers/steps {
-  drag_on_bench, lighten_and_lay_down, point_in_lot, save_design, skip_a_run,
-}
+import ./helpers/steps { drag_on_bench, point_in_lot, save_design, skip_a_run }
 import ./vector { Vector }
 
 with test_tabs
@@ -63,18 +59,6 @@ test "a cone that loses its picked rest starts on another, until Undo brings it 
   expect verdicts(tab)[1] == "Stayed up"
   tab.click("Undo")
   expect tilt(tab, "dozy") == -107.25
-}
-
-test "picking the rest that a cone started on anyway is still the same shot" {
-  tab = open_five_back()
-  skip_a_run(tab)
-  tab.click("Set up again")
-  tab.click("Dozy")
-  tab.click("107.25° left")
-  tab.click("Upright")
-  save_design(tab, :dozy, steadier_dozy)
-  skip_a_run(tab)
-  expect tab.texts(css(".changed b")) == ["Dozy"]
 }
 
 test "cones that have come to overlap start apart, and later where they were put" {
@@ -222,26 +206,4 @@ test "the arrow follows the aim and the power, and its knob sets them" {
   expect tab.value("Power") == "4"
   tab.click("Go")
   expect tab.count(css(".arrow")) == 0
-}
-
-test "laying every cone down in a set-up wins no dare, whatever comes next" {
-  tab = open_set_up()
-  tab.set_frame_rate(20)
-  tab.type("Power", "1")
-  lighten_and_lay_down(tab, Member.all)
-  tab.click("Go")
-  each(wait(2s), tab.click("Skip"), tab.press("up"), tab.click("Free play"))
-  tab.click("Poke")
-  wait(300ms)
-  expect tab.texts(css(".dares h2")) == ["Dares 0 of 6"]
-}
-
-test "a run that knocks the sixth cone down wins the strike, watched or skipped" {
-  tab = open_five_back()
-  tab.set_frame_rate(4)
-  lighten_and_lay_down(tab, [:flop, :tilly, :dot, :bumble, :brick])
-  expect tab.count(css(".won")) == 0
-  tab.click("Go")
-  each(wait(8s), tab.click("Skip"))
-  expect tab.texts(css(".won b")) == ["Strike"]
 }

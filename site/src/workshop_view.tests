@@ -18,20 +18,6 @@ test "the words about a cone follow its design" {
   expect tab.texts(css(".rests li")) == ["109° left", "Upright", "109° right"]
 }
 
-test "a cone stays in each way of resting that's listed for it" {
-  tab = open_still_lot()
-  tab.click("Brick")
-  names = tab.texts(css(".rests li"))
-  expect names.size == 5
-  for name in names {
-    tab.click(name)
-    wait(3s)
-    (degrees, side) = name.cut_text("° ")
-    expected = if name == "Upright" { 0.0 } else { degrees.to_float() else panic("no angle") }
-    expect tilt(tab, "brick") == if side == "left" { -expected } else { expected }
-  }
-}
-
 test "Poke nudges the chosen cone, and no other" {
   tab = open_still_lot()
   tab.click("Dot")

@@ -28,6 +28,12 @@ pub const top_heavy = Design {
 // Dozy with its weight lowered, which gets it back up after the first shot.
 pub const steadier_dozy = Design { ..first_design(:dozy), weight_y: 30 }
 
+// What the result says of the first cones, when the first shot is aimed 5° back.
+pub const five_back_verdicts: List<Text> = [
+  "Stayed up", "Knocked down", "Still down", "Stayed up", "Stayed up", "Got back up", "Stayed up",
+  "Stayed up",
+]
+
 // A run that has been played to its end.
 pub fn played(shot: Shot, cones: [Cone]) -> Run {
   var run = Run(shot, cones)
