@@ -1,7 +1,8 @@
 import test_tabs { css, open_tab, wait }
 import ./cast { Member }
 import ./helpers/openers { open_five_back, open_set_up }
-import ./helpers/steps { lighten_and_lay_down }
+import ./helpers/readers { tilt, verdicts }
+import ./helpers/steps { lighten_and_lay_down, skip_a_run }
 
 with test_tabs
 
@@ -46,4 +47,18 @@ test "a run that knocks the sixth cone down wins the strike, watched or skipped"
   tab.click("Go")
   each(wait(8s), tab.click("Skip"))
   expect tab.texts(css(".won b")) == ["Strike"]
+}
+
+test "a dare that the set-up met isn't won after the run either, even when it's met afresh" {
+  tab = open_set_up(frame_rate: 20)
+  tab.type("Power", "1")
+  lighten_and_lay_down(tab, [:flop, :tilly, :dot, :stretch, :bumble, :brick])
+  skip_a_run(tab)
+  expect verdicts(tab)[2..].all(it => it == "Still down")
+  tab.click("Upright")
+  wait(1s)
+  expect tilt(tab, "brick") == 0.0
+  tab.click("112.75° right")
+  wait(1s)
+  expect tilt(tab, "brick") == 112.75 and tab.count(css(".won")) == 0
 }

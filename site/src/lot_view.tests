@@ -19,6 +19,22 @@ test "a tap makes a cone nod away from the finger, and come back up" {
   }
 }
 
+// The picture squashes the ground, so there this drag is only 12 mm long.
+test "in free play, a drag of 20 mm straight back is still a tap" {
+  set_time_limit(120s)
+  tab = open_still_lot()
+  start = hub(tab, "dot")
+  grip = start + Vector { x: 20.0, y: 20.0 }
+  point_in_lot(tab, grip)
+  tab.pointer_down()
+  point_in_lot(tab, grip - Vector { y: 20.0 * 0.6 })
+  wait(500ms)
+  expect hub(tab, "dot") == start and tilt(tab, "dot") == 0.0
+  tab.pointer_up()
+  wait(150ms)
+  expect tilt(tab, "dot") < -15.0
+}
+
 test "a tap on Brick's tip gets it up from either side" {
   set_time_limit(120s)
   tab = open_still_lot()

@@ -138,3 +138,17 @@ test "a puzzle can't be changed, and doesn't change the player's shot" with test
   tab.click("Set up a shot")
   expect verdicts(tab).is_empty() and tab.count(css(".shot input, .handle")) == 11
 }
+
+test "a puzzle's result outlasts free play, but not the player's own shot" with test_tabs {
+  tab = open_puzzle(:timber)
+  skip_a_run(tab)
+  expect tab.texts(css(".result h2")) == ["Not solved"]
+  tab.click("Free play")
+  expect tab.count(css(".result h2")) == 0
+  tab.click("Try Timber")
+  expect tab.texts(css(".result h2")) == ["Not solved"]
+  for button in ["Set up a shot", "Try Timber"] {
+    tab.click(button)
+    expect tab.count(css(".result h2")) == 0
+  }
+}

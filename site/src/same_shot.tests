@@ -189,3 +189,22 @@ test "a press on the rest that's already picked is the pick when the cone is nex
   tab.type("Heaviness", "110")
   expect (tilt(tab, "flop") > 0.0) == is_pressed
 }
+
+test "a move or a power that's changed back leaves the same shot" with test_tabs {
+  tab = open_five_back()
+  skip_a_run(tab)
+  tab.click("Set up again")
+  tab.press_in("Move Dot", "right")
+  expect is_labeled(tab)
+  tab.press_in("Move Dot", "left")
+  expect not is_labeled(tab)
+  tab.type("Power", "9")
+  expect is_labeled(tab)
+  tab.type("Power", "10")
+  expect not is_labeled(tab)
+
+  tab.click("Dozy")
+  for _ in 0..4 { tab.press_in("Weight", "shift+down") }
+  skip_a_run(tab)
+  expect verdicts(tab)[1] == "Got back up" and standing_out(tab) == ["Dozy", "Was “Knocked down”"]
+}

@@ -1,7 +1,9 @@
 import test_tabs { BrowserTab, css, open_tab, wait }
 import ./design { Design }
 import ./helpers/openers { open_set_up }
-import ./helpers/readers { aim_and_power, car, hub, numbers, place, scene, tilt, verdicts }
+import ./helpers/readers {
+  aim_and_power, car, drawn_at, hub, numbers, place, scene, tilt, verdicts,
+}
 import ./helpers/steps { drag_on_bench, point_in_lot, save_design, skip_a_run }
 import ./vector { Vector }
 
@@ -192,6 +194,43 @@ test "a cone that's in the air at Go, or as the touch is lost, goes back to its 
   expect hub(tab, "dot") == dot
 }
 
+test "a cone that's being carried when the tab is left goes back, and nothing is saved" {
+  set_time_limit(120s)
+  tab = open_set_up()
+  dot = hub(tab, "dot")
+  point_in_lot(tab, dot)
+  tab.pointer_down()
+  point_in_lot(tab, dot + Vector { x: 160.0, y: 220.0 * 0.6 })
+  expect place(tab, "Dot") == [1000.0, 900.0]
+  tab.hide()
+  tab.show()
+  expect place(tab, "Dot") == [840.0, 680.0]
+  tab.pointer_up()
+  expect place(tab, "Dot") == [840.0, 680.0] and tab.stored(:local, "shot") is none
+}
+
+test "a second finger takes a cone from the first" {
+  set_time_limit(120s)
+  tab = open_set_up()
+  dot = hub(tab, "dot")
+  for finger in [1, 2] { tab.finger_down(css(".lot"), dot.x, dot.y, finger: finger) }
+  tab.finger_move(css(".lot"), dot.x, dot.y + 250.0 * 0.6, finger: 1)
+  tab.finger_up(finger: 1)
+  expect place(tab, "Dot") == [840.0, 680.0]
+  tab.finger_move(css(".lot"), dot.x + 160.0, dot.y + 220.0 * 0.6, finger: 2)
+  tab.finger_up(finger: 2)
+  expect place(tab, "Dot") == [1000.0, 900.0]
+}
+
+test "in a set-up, a drag of 15 mm along the ground is a tap, and one of 20 mm carries" {
+  set_time_limit(120s)
+  tab = open_set_up()
+  carry(tab, hub(tab, "dot"), 0.0, -15.0)
+  expect place(tab, "Dot") == [840.0, 680.0]
+  carry(tab, hub(tab, "dot"), 0.0, -20.0)
+  expect place(tab, "Dot") == [840.0, 660.0]
+}
+
 test "the arrow follows the aim and the power, and its knob sets them" {
   set_time_limit(120s)
   tab = open_set_up()
@@ -206,4 +245,14 @@ test "the arrow follows the aim and the power, and its knob sets them" {
   expect tab.value("Power") == "4"
   tab.click("Go")
   expect tab.count(css(".arrow")) == 0
+}
+
+test "on an arrow that's cut short, the power changes by how far the knob is dragged" {
+  set_time_limit(120s)
+  tab = open_set_up()
+  tab.type("Aim", "180")
+  knob = drawn_at(tab, ".aim-knob")
+  carry(tab, knob, 66.0, 0.0)
+  expect aim_and_power(tab) == ["Left", "8"] and drawn_at(tab, ".aim-knob") == knob
+  expect place(tab, "the car") == [170.0, 600.0]
 }

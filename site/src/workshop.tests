@@ -28,6 +28,22 @@ test "Undo in the middle of a drag takes it back, and ends it" {
   expect reading(tab, "Tip") == "150 mm"
 }
 
+test "leaving the tab in the middle of a drag finishes it, as one step for Undo" {
+  set_time_limit(120s)
+  tab = open_tab("/")
+  tab.point_at(css(".bench"), 0.0, -150.0)
+  tab.pointer_down()
+  tab.point_at(css(".bench"), 0.0, -180.0)
+  tab.hide()
+  tab.show()
+  expect tab.stored(:local, "cones")?.contains(`"height":180`) == true
+  tab.point_at(css(".bench"), 0.0, -190.0)
+  tab.pointer_up()
+  expect reading(tab, "Tip") == "180 mm"
+  tab.click("Undo")
+  expect reading(tab, "Tip") == "150 mm" and tab.is_disabled("Undo")
+}
+
 test "Undo goes back to the cone that was changed" {
   tab = open_tab("/")
   tab.click("Dot")
