@@ -1,10 +1,10 @@
 import widgets/shortcuts
 import widgets/toasts
 import widgets/tooltips
-import ./dares_view { DareList, PuzzleList }
 import ./play
 import ./roster_view { Roster }
 import ./stage_view { ModeSwitch, Stage }
+import ./stars_view { DareList, PuzzleList }
 import ./workshop
 import ./workshop_view { WorkshopView }
 

@@ -6,9 +6,5 @@
 .plumb { stroke: var(--rest); stroke-width: 1.6; stroke-dasharray: 1 4; stroke-linecap: round }
 .pin { stroke: var(--tipping); stroke-width: 2 }
 .pin[data-kind="stable"] { stroke: var(--rest) }
-.rest-sign { fill: var(--rest); stroke: none }
-.tipping-sign { fill: var(--tipping); stroke: var(--tipping); stroke-width: 2; stroke-linejoin: round }
-.center-disc { fill: #ffd94a; stroke: var(--ink); stroke-width: 1.5 }
-.center-quarters { fill: var(--ink) }
 .hint { text-anchor: end; font-weight: 600 }
 text { fill: var(--muted-foreground); font-size: 10.5px; dominant-baseline: central }

@@ -2,6 +2,7 @@
 import ./cone { Cone, Mark }
 import ./curve
 import ./knobs_view { Knobs, Tracks }
+import ./signs_view { CenterSign, RestSign, TippingSign }
 import ./vector { Vector }
 import ./workshop
 
@@ -72,17 +73,6 @@ view Pin(mark: Mark, cone: Cone) {
       if mark.kind == :stable { <RestSign/> } else { <TippingSign/> }
     </g>
   </g>
-}
-
-pub view RestSign() { <circle class="rest-sign" r="6.5"/> }
-pub view TippingSign() { <path class="tipping-sign" d="M 0 -6 L 6 5 H -6 Z"/> }
-
-pub view CenterSign() {
-  <circle class="center-disc" r="6.5"/>
-  <path
-    class="center-quarters"
-    d="M 0 -6.5 V 6.5 A 6.5 6.5 0 0 1 -6.5 0 H 6.5 A 6.5 6.5 0 0 0 0 -6.5"
-  />
 }
 
 view Legend() {

@@ -2,15 +2,15 @@
 import ./cone { Cone }
 import ./curve
 import ./outline { Outline }
+import ./posture { is_down }
 import ./rocking { Rocking }
-import ./temper { is_lying }
 import ./vector { Vector }
 
 pub type Mood = cheerful | startled | asleep
 
 pub fn mood(rocking: Rocking) -> Mood {
-  if rocking.is_at_rest and is_lying(rocking.tilt) { return :asleep }
-  if rocking.spin.abs() > 3.5 or is_lying(rocking.tilt) { :startled } else { :cheerful }
+  if rocking.is_at_rest and is_down(rocking.tilt) { return :asleep }
+  if rocking.spin.abs() > 3.5 or is_down(rocking.tilt) { :startled } else { :cheerful }
 }
 
 // A point on the body. `across` runs from 0 on the left to 1, and `up` from 0 at the brim to 1.

@@ -3,7 +3,8 @@ import json { Json }
 import ./cast { Member }
 import ./cone { Cone }
 import ./lot { Lot }
-import ./temper { is_lying, is_upright, temper }
+import ./posture { is_down, is_upright }
+import ./temper { temper }
 
 pub table Dare  | title: Str      | task: Str {
   strike        | "Strike"        | "Have six cones down at the same moment."
@@ -31,7 +32,7 @@ pub fn met_by_cone(member: Member, cone: Cone) -> List<Dare> {
 
 // The dares that are met by how the cones are lying at this moment.
 pub fn met_in_lot(lot: Lot) -> List<Dare> {
-  down = lot.poses.filter(it => is_lying(it.rocking.tilt))
+  down = lot.poses.filter(it => is_down(it.rocking.tilt))
   var met = List<Dare>()
   if down.size >= 6 { met.push(:strike) }
   if down.count(it => it.is_still()) == lot.poses.size { met.push(:nap_time) }

@@ -1,9 +1,9 @@
 // A graph of how high the chosen cone's center of weight is at each tilt. The cone behaves like a
 // ball on these hills, so the graph has a ball that follows it.
 import math { pi }
-import ./bench_view { CenterSign, RestSign, TippingSign }
 import ./cone { Cone }
 import ./play
+import ./signs_view { CenterSign, RestSign, TippingSign }
 import ./vector { Vector }
 import ./workshop
 

@@ -1,7 +1,7 @@
 import ./vector { Vector }
 
 // The way that an arrow key points.
-pub table arrow(key: Str) -> Vector? {
+pub table key_direction(key: Str) -> Vector? {
   "ArrowLeft"  => Vector { x: -1.0 }
   "ArrowRight" => Vector { x: 1.0 }
   "ArrowUp"    => Vector { y: -1.0 }
@@ -11,5 +11,5 @@ pub table arrow(key: Str) -> Vector? {
 
 // For a slider, whose arrow keys mustn't drive the car as well.
 pub fn keep_arrows(event: KeyEvent) {
-  if arrow(event.key) is not none { event.stop_propagation() }
+  if key_direction(event.key) is not none { event.stop_propagation() }
 }

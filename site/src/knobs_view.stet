@@ -3,7 +3,7 @@ import ./cone { Cone }
 import ./design { least_reach, most_reach, spoke_direction }
 import ./editing
 import ./editing { Part }
-import ./keys { arrow }
+import ./keys { key_direction }
 import ./workshop
 
 table label(part: Part) -> Str {
@@ -55,7 +55,7 @@ pub view Knobs(cone: Cone) {
       aria-valuenow={millimeters(cone, part)}
       aria-valuetext={description(cone, part)}
       on.keydown={
-        way = arrow(event.key) else return
+        way = key_direction(event.key) else return
         event.prevent_default()
         event.stop_propagation()
         workshop.nudge(part, way * if event.shift { 6.0 } else { 1.0 })

@@ -2,7 +2,7 @@
 import ./cast { Member }
 import ./dares { met_in_lot }
 import ./horn { Horn }
-import ./keys { arrow }
+import ./keys { key_direction }
 import ./lot { Lot }
 import ./puzzles { Puzzle }
 import ./report { Report }
@@ -55,7 +55,7 @@ task move_loose_lot {
     now = await Window.next_frame()
     @loose.advance(workshop.cones, seconds_between(last_frame, now))
     sound_new_bonks(@loose)
-    stars.award(if @run is some(run) { run.earned_in(@loose) } else { met_in_lot(@loose) })
+    stars.award_dares(if @run is some(run) { run.earned_in(@loose) } else { met_in_lot(@loose) })
     last_frame = now
   }
 }
@@ -96,7 +96,7 @@ task play_honk {
 
 fn follow_run() {
   if @run is some(run) {
-    stars.award(run.dares)
+    stars.award_dares(run.dares)
     if not run.is_over() { return }
     @report = Report(run, @report)
     @shows_report = true
@@ -238,7 +238,7 @@ pub fn honk() {
 fn hush() { @horn = Horn() }
 
 pub fn hold_key(event: KeyEvent) {
-  if arrow(event.key) is none or event.alt or event.ctrl or event.meta { return }
+  if key_direction(event.key) is none or event.alt or event.ctrl or event.meta { return }
   if @phase == :setting_up { return }
   event.prevent_default()
   let_loose()
@@ -253,7 +253,7 @@ pub fn release_key(key: Str) {
 
 fn steer() {
   var steering = Vector {}
-  for key in @held_keys { steering += arrow(key) else Vector {} }
+  for key in @held_keys { steering += key_direction(key) else Vector {} }
 
   @loose.steering = steering
 }

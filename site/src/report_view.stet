@@ -3,8 +3,8 @@ import icons { Drawing, Icon }
 import ./cone { Cone }
 import ./cone_view { Portrait }
 import ./play
+import ./posture { angle_name }
 import ./report { Fate, Report }
-import ./rests_view { angle_name }
 import ./setup
 import ./verdict { Verdict }
 import ./workshop

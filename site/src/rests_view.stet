@@ -2,13 +2,9 @@
 // in a set-up starts it that way.
 import ./cone_view { Portrait }
 import ./play
+import ./posture { angle_name }
 import ./setup
 import ./workshop
-
-pub fn angle_name(tilt: F64) -> Text {
-  degrees = tilt.to_degrees().abs().round_to(2)
-  if degrees == 0.0 { "Upright" } else { "{degrees}° {if tilt < 0.0 { "left" } else { "right" }}" }
-}
 
 pub view Rests() {
   live rests = workshop.cone.rests()

@@ -5,11 +5,11 @@ import ./cone { Cone }
 import ./dares { Dare, met_in_lot }
 import ./layout { are_on_marks, lay_out }
 import ./lot { Lot }
+import ./posture
 import ./rocking { tick }
 import ./shot { Shot, full_power }
-import ./temper { is_lying }
 import ./vector { Vector }
-import ./verdict { Verdict, judge }
+import ./verdict { Verdict, verdict_of }
 
 // Its lists are in the order of `Member.all`.
 pub type Run {
@@ -27,6 +27,7 @@ pub type Run {
     if is_down(@start, i) or is_down(@lot, i) { @was_ever_down[i] }
   }
 
+// The claims' own word for it, which checks `posture.is_down` and so mustn't call that.
 spec fn is_down(lot: Lot, i: Int) -> Bool { lot.poses[i].rocking.tilt.abs().to_degrees() > 65.0 }
 
 pub fn Run.new(shot: Shot, cones: [Cone]) -> Run {
@@ -37,7 +38,7 @@ pub fn Run.new(shot: Shot, cones: [Cone]) -> Run {
 
   var lot = lay_out(shot, cones)
   lot.car.shove(Vector { x: 1.0 }.turned(shot.heading()), share: F64(shot.power) / F64(full_power))
-  was_ever_down = lot.poses.map(it => is_lying(it.rocking.tilt))
+  was_ever_down = lot.poses.map(it => posture.is_down(it.rocking.tilt))
   Run { shot, cones, lot, start: lot, was_ever_down }
 }
 
@@ -66,7 +67,7 @@ pub fn Run.step(edit self) {
   if @is_over() { return }
   @lot.advance(@cones, tick)
   for i, pose in @lot.poses {
-    if is_lying(pose.rocking.tilt) { @was_ever_down[i] = true }
+    if posture.is_down(pose.rocking.tilt) { @was_ever_down[i] = true }
   }
 
   for dare in @earned_in(@lot) {
@@ -90,9 +91,9 @@ pub fn Run.verdict(self, member: Member) -> Verdict {
   claim (result == :knocked_down) == (is_down(@lot, i) and not is_down(@start, i))
   claim (result == :still_down) == (is_down(@lot, i) and is_down(@start, i))
 
-  judge(
-    is_lying(@start.pose(member).rocking.tilt),
+  verdict_of(
+    posture.is_down(@start.pose(member).rocking.tilt),
     @was_ever_down[Int(member)],
-    is_lying(@lot.pose(member).rocking.tilt),
+    posture.is_down(@lot.pose(member).rocking.tilt),
   )
 }

@@ -2,30 +2,30 @@
 import ./aiming { knob_radius, tail }
 import ./ground
 import ./hand { Thing, things }
-import ./keys { arrow }
+import ./keys { key_direction }
 import ./layout { grid }
 import ./setup
 
 pub view AimArrow() {
-  live aim = setup.arrow
-  live from = min(tail, @aim.length)
-  live degrees = @aim.heading.to_degrees().to_fixed(2)
+  live arrow = setup.arrow
+  live from = min(tail, @arrow.length)
+  live degrees = @arrow.heading.to_degrees().to_fixed(2)
 
-  <g transform="translate({ground.to_picture(@aim.car).svg()}) scale(1 {ground.squash})">
+  <g transform="translate({ground.to_picture(@arrow.car).svg()}) scale(1 {ground.squash})">
     <path
       class="arrow"
       transform="rotate({@degrees})"
-      d="M {@from} -14 H {@aim.length} V -72 l 110 72 l -110 72 V 14 H {@from} Z"
+      d="M {@from} -14 H {@arrow.length} V -72 l 110 72 l -110 72 V 14 H {@from} Z"
     />
   </g>
   <g
     class="aim-knob"
     class.locked={setup.puzzle is not none}
-    transform="translate({@aim.knob().svg()})"
+    transform="translate({@arrow.knob().svg()})"
     aria-hidden="true"
   >
     <circle r={knob_radius}/>
-    <text>"{@aim.power}"</text>
+    <text>"{@arrow.power}"</text>
   </g>
 }
 
@@ -54,7 +54,7 @@ pub view Handles() {
       aria-valuenow={spot.x}
       aria-valuetext="{spot.x.to_fixed(0)} mm from the left, {spot.y.to_fixed(0)} mm from the back"
       on.keydown={
-        way = arrow(event.key) else return
+        way = key_direction(event.key) else return
         event.prevent_default()
         setup.nudge(thing, way * if event.shift { 10.0 * grid } else { grid })
       }

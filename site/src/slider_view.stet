@@ -1,6 +1,5 @@
 // A slider that a swipe can start on, and scroll the page without setting it. The browser's own
 // takes a value as soon as a finger lands, so that's held back until the finger taps or slides.
-import ./cast { Member }
 import ./keys { keep_arrows }
 import ./vector { Vector }
 
@@ -13,12 +12,12 @@ type Finger = heeded | undecided(start: Vector, wish: Int?) | unheeded
 fn point_of(event: PointerEvent) -> Vector { Vector { x: event.client_x, y: event.client_y } }
 
 // `on.slide` hears each new value, and `on.finish` the end of the gesture or the key that set it.
-// If it's a cone's setting, a finger only sets that of the cone that it landed for.
-pub view Slider(setting: Int, cone: Member? = none, on.slide: Int, on.finish, ...input) {
+// `subject` names whose setting it is. If that changes, a finger that's already down isn't heeded.
+pub view Slider(setting: Int, subject: Str = "", on.slide: Int, on.finish, ...input) {
   var finger: Finger? = none
 
   task drop_finger {
-    restart on cone
+    restart on subject
 
     if @finger is not none { @finger = :unheeded }
   }

@@ -4,22 +4,22 @@ import widgets/toasts
 import ./dares { Dare }
 import ./puzzles { Puzzle }
 
-live saved = storage.slot("dares", List<Dare>())
-pub live won = @saved.value
+live saved_dares = storage.slot("dares", List<Dare>())
+pub live won_dares = @saved_dares.value
 
 live saved_puzzles = storage.slot("puzzles", List<Puzzle>())
-pub live solved = @saved_puzzles.value
+pub live won_puzzles = @saved_puzzles.value
 
-pub fn award(met: [Dare]) {
+pub fn award_dares(met: [Dare]) {
   for dare in met {
-    if @won.has(dare) { continue }
-    @saved.change(it => if not it.has(dare) { it.push(dare) })
+    if @won_dares.has(dare) { continue }
+    @saved_dares.change(it => if not it.has(dare) { it.push(dare) })
     announce(dare.title)
   }
 }
 
 pub fn award_puzzle(puzzle: Puzzle) {
-  if @solved.has(puzzle) { return }
+  if @won_puzzles.has(puzzle) { return }
   @saved_puzzles.change(it => if not it.has(puzzle) { it.push(puzzle) })
   announce(puzzle.title)
 }

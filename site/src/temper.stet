@@ -2,6 +2,7 @@
 import math { tau }
 import ./cone { Cone }
 import ./design { Design }
+import ./posture { is_down, is_upright }
 import ./rocking { Rocking, tick }
 import ./vector { wrapped }
 
@@ -15,9 +16,6 @@ pub table Temper | title: Str | story: Str {
   sleepy         | "Sleepy"   | "prefers lying down"
 }
 
-pub fn is_upright(tilt: F64) -> Bool { tilt.abs().to_degrees() < 5.0 }
-pub fn is_lying(tilt: F64) -> Bool { tilt.abs().to_degrees() > 65.0 }
-
 // A cone and its mirror image are rounded differently, which a corner can turn into a different
 // time. So the same one of the two stands in for both.
 fn stand_in(cone: Cone) -> Cone {
@@ -25,7 +23,7 @@ fn stand_in(cone: Cone) -> Cone {
   if image < cone.design { Cone(image) } else { cone }
 }
 
-pub fn temper(cone: Cone) -> Temper { judge(stand_in(cone)) }
+pub fn temper(cone: Cone) -> Temper { temper_at_lowest_rest(stand_in(cone)) }
 pub fn sway_seconds(cone: Cone) -> F64 { quicker_sway(stand_in(cone)) }
 
 pub proof fn mirror_images_are_alike(design: Design, image: Design) {
@@ -36,10 +34,9 @@ pub proof fn mirror_images_are_alike(design: Design, image: Design) {
   claim temper(Cone(image)) == temper(Cone(design))
 }
 
-// A cone is judged by the rest in which its center of weight is lowest.
-fn judge(cone: Cone) -> Temper {
+fn temper_at_lowest_rest(cone: Cone) -> Temper {
   rest = cone.lowest_rest()
-  if is_lying(rest) { return :sleepy }
+  if is_down(rest) { return :sleepy }
   if not is_upright(rest) { return :leaning }
   if foot_width(cone, rest) > 20.0 { return :sturdy }
   if quicker_sway(cone) < 1.6 { :snappy } else { :lazy }

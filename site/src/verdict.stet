@@ -7,7 +7,7 @@ pub table Verdict | title: Str     | as_goal: Str {
   still_down      | "Still down"   | "must still be down"
 }
 
-pub table judge(began_down: Bool, was_ever_down: Bool, ends_down: Bool) -> Verdict {
+pub table verdict_of(began_down: Bool, was_ever_down: Bool, ends_down: Bool) -> Verdict {
   true  | _     | true  => :still_down
   false | _     | true  => :knocked_down
   _     | true  | false => :got_back_up

@@ -86,7 +86,7 @@ pub fn finish() {
   @history.record(@finished)
   @finished[index] = design
   save(@chosen)
-  stars.award(met_by_cone(@chosen, @cone))
+  stars.award_dares(met_by_cone(@chosen, @cone))
 }
 
 fn change_to(design: Design) {

@@ -53,7 +53,7 @@ view Settings() {
         max={most_grams}
         step="10"
         setting={@grams}
-        cone={workshop.chosen}
+        subject={workshop.chosen.name}
         on.slide={workshop.preview_grams(value)}
         on.finish={workshop.finish()}
       />

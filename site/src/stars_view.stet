@@ -7,24 +7,26 @@ import ./stars
 import ./workshop
 
 pub view DareList() {
+  live won_count = Dare.all.count(it => stars.won_dares.has(it))
+
   <section class="dares" aria-label="Dares">
-    <h2>"Dares " <small>"{Dare.all.count(it => stars.won.has(it))} of {Dare.all.size}"</small></h2>
+    <h2>"Dares " <small>"{@won_count} of {Dare.all.size}"</small></h2>
     <ul>
       for dare in Dare.all {
-        <Card title={dare.title} task={dare.task} is_won={stars.won.has(dare)}/>
+        <Card title={dare.title} task={dare.task} is_won={stars.won_dares.has(dare)}/>
       }
     </ul>
   </section>
 }
 
 pub view PuzzleList() {
-  live solved_count = Puzzle.all.count(it => stars.solved.has(it))
+  live won_count = Puzzle.all.count(it => stars.won_puzzles.has(it))
 
   <section class="puzzles" aria-label="Puzzles">
-    <h2>"Puzzles " <small>"{@solved_count} of {Puzzle.all.size}"</small></h2>
+    <h2>"Puzzles " <small>"{@won_count} of {Puzzle.all.size}"</small></h2>
     <ul>
       for puzzle in Puzzle.all {
-        <Card title={puzzle.title} task={puzzle.task()} is_won={stars.solved.has(puzzle)}>
+        <Card title={puzzle.title} task={puzzle.task()} is_won={stars.won_puzzles.has(puzzle)}>
           <button aria-label="Try {puzzle.title}" on.click={try_puzzle(puzzle)}>"Try"</button>
         </Card>
       }
