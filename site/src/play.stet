@@ -5,9 +5,10 @@ import ./horn { Horn }
 import ./keys { key_direction }
 import ./lot { Lot }
 import ./puzzles { Puzzle }
-import ./report { Report }
+import ./result
 import ./rocking { Rocking, tick }
 import ./run { Run }
+import ./same_shot { would_repeat }
 import ./setup
 import ./sound
 import ./stars
@@ -28,11 +29,6 @@ var put_aside = Lot()
 // The run that's playing, or whose lot is being played with.
 var run: Run? = none
 var held_keys = Set<Text>()
-
-// The last finished run's report is kept after the next Go, to compare with, but no longer shown.
-var report: Report? = none
-var shows_report = false
-pub live shown_report = if @shows_report { @report } else { none }
 
 pub live lot = match @phase {
   :free_play | :after_run => @loose
@@ -98,8 +94,7 @@ fn follow_run() {
   if @run is some(run) {
     stars.award_dares(run.dares)
     if not run.is_over() { return }
-    @report = Report(run, @report)
-    @shows_report = true
+    result.show(run)
     if setup.puzzle is some(puzzle) and puzzle.is_won_by(run) { stars.award_puzzle(puzzle) }
     let_loose()
   }
@@ -116,20 +111,7 @@ fn sound_new_bonks(lot: Lot) {
 task follow_changes {
   restart on workshop.cones, setup.shot
 
-  if @run is some(run) and not run.is_of(setup.shot, workshop.cones) { set_up() }
-}
-
-var last_shot = setup.own_shot
-
-// It follows the saved shot and not the presses, since those may be in another tab.
-task follow_picks {
-  restart on setup.own_shot
-
-  if edit @report is some(report) {
-    report.follow_picks(@last_shot, setup.own_shot, workshop.cones)
-  }
-
-  @last_shot = setup.own_shot
+  if @run is some(run) and not would_repeat(run, setup.shot, workshop.cones) { set_up() }
 }
 
 task follow_workshop {
@@ -156,14 +138,14 @@ pub fn set_up() { enter(:setting_up) }
 
 // With no puzzle, it's the player's own shot.
 pub fn open_shot(puzzle: Puzzle?) {
-  if puzzle != setup.puzzle { @shows_report = false }
+  if puzzle != setup.puzzle { result.clear() }
   setup.open(puzzle)
   set_up()
 }
 
 pub fn go() {
   enter(:running)
-  @shows_report = false
+  result.clear()
   @run = Run(setup.shot, workshop.cones)
 }
 

@@ -2,9 +2,10 @@
 import icons { Drawing, Icon }
 import ./cone { Cone }
 import ./cone_view { Portrait }
-import ./play
 import ./posture { angle_name }
 import ./report { Fate, Report }
+import ./result
+import ./same_shot { would_repeat }
 import ./setup
 import ./verdict { Verdict }
 import ./workshop
@@ -12,7 +13,7 @@ import ./workshop
 // It's there even while it's empty, so that a screen reader hears it fill.
 pub view ReportView() {
   <div class="result" role="status" aria-label="Result">
-    if play.shown_report is some(report) {
+    if result.report is some(report) {
       <h2>"{headline(report)} " <small class="muted">{remark(report)}</small></h2>
       <ul>
         for fate in report.fates {
@@ -29,7 +30,8 @@ fn headline(report: Report) -> Str {
 }
 
 fn remark(report: Report) -> Str {
-  if report.run.is_of(setup.shot, workshop.cones) { "" } else { "before your latest change" }
+  is_current = would_repeat(report.run, setup.shot, workshop.cones)
+  if is_current { "" } else { "before your latest change" }
 }
 
 table emblem(verdict: Verdict) -> Drawing {

@@ -42,12 +42,6 @@ pub fn Run.new(shot: Shot, cones: [Cone]) -> Run {
   Run { shot, cones, lot, start: lot, was_ever_down }
 }
 
-// Whether this shot, with these cones, would be this very run, however its rests were picked.
-pub fn Run.is_of(self, shot: Shot, cones: [Cone]) -> Bool {
-  @cones.map(it => it.design) == cones.map(it => it.design)
-    and @shot.with_rests_picked(cones) == shot.with_rests_picked(cones)
-}
-
 pub fn Run.is_over(self) -> Bool { @lot.is_still() }
 
 spec fn one_tick_later(lot: Lot, cones: [Cone]) -> Lot {

@@ -1,15 +1,12 @@
 // Which picks of a rest make a new shot, as the result shows it.
 import test_tabs { BrowserTab, css, open_tab, wait }
-import ./cast { Member }
-import ./cone { Cone }
+import ./cast { Member, first_design }
 import ./design { Design }
 import ./helpers/openers { open_five_back }
 import ./helpers/readers { is_labeled, standing_out, tilt, verdicts }
-import ./helpers/samples { first_cones, played, steadier_dozy }
+import ./helpers/samples { cones_with, first_cones, played, steadier_dozy }
 import ./helpers/steps { save_design, skip_a_run }
 import ./report { Report }
-import ./run { Run }
-import ./shot { Shot }
 
 // From one of these to another, rests come, go and shift, and the lowest changes.
 table Shape | design: Design {
@@ -55,13 +52,13 @@ fn counts_as_same_shot(tab: BrowserTab) -> Bool {
   tab.texts(css(".changed b")).has("Brick")
 }
 
-fn take_steps(edit shot: Shot, edit cones: List<Cone>, edit report: Report?, steps: [Step]) {
+fn take_steps(edit shot: Shot, edit cones: List<Cone>, edit precedent: Precedent?, steps: [Step]) {
   for step in steps {
-    (i, before) = (Int(step.subject.member), copy shot)
+    i = Int(step.subject.member)
     cones[i] = Cone(step.shape.design)
     if not step.is_pressed { continue }
-    shot.stands[i].rest = shot.stands[i].starting_rest(cones[i])
-    if edit report is some(last) { last.follow_picks(before, shot, cones) }
+    shot.stands[i].rest = eighths(shot.stands[i].starting_tilt(cones[i]))
+    if edit precedent is some(last) { last.note_save(shot, cones) }
   }
 }
 
@@ -71,19 +68,40 @@ test "pressing the rest that a cone starts on never makes a new shot, among any 
   after: Steps,
 ) {
   set_time_limit(120s)
-  var shot = Shot { ..Shot.first(), power: 1 }, cones = first_cones, report: Report? = none
-  take_steps(edit shot, edit cones, edit report, before)
-  first = Report(played(shot, cones), none)
-  report = copy first
+  var shot = Shot { ..Shot.first(), power: 1 }, cones = first_cones, precedent: Precedent? = none
+  take_steps(edit shot, edit cones, edit precedent, before)
+  first = played(shot, cones)
+  precedent = Precedent(first, shot)
 
   var same = copy shot
   i = Int(pressed.member)
-  same.stands[i].rest = same.stands[i].starting_rest(cones[i])
-  expect first.run.is_of(same, cones)
+  same.stands[i].rest = eighths(same.stands[i].starting_tilt(cones[i]))
+  expect would_repeat(first, same, cones)
 
-  take_steps(edit shot, edit cones, edit report, after)
+  take_steps(edit shot, edit cones, edit precedent, after)
   cones[Int(Member.brick)] = Cone(Shape.floppy.design)
-  expect Report(played(shot, cones), report).fates[Int(Member.brick)].was == :stayed_up
+  expect Report(played(shot, cones), precedent).fates[Int(Member.brick)].was == :stayed_up
+}
+
+// The first case is only `is_back_to_start`, and the second is only `is_back_to_pick`.
+test "going back to a rest after trying another leaves the same shot" {
+  tilly = first_design(:tilly)
+  (as_it_ran, as_it_is, first_pick) = each<(Design, Design, Eighths?)>(
+    // Back to 18.75°, where the lighter Tilly started though 18.25° had been picked.
+    (Design { ..tilly, grams: 200 }, tilly, 146),
+    // Back to 18.75°, which is the lowest rest of the lighter Tilly, when none had been picked.
+    (tilly, Design { ..tilly, grams: 200 }, none),
+  )
+  var shot = Shot { ..Shot.first(), power: 1 }
+  i = Int(Member.tilly)
+  shot.stands[i].rest = first_pick
+  var precedent = Precedent(played(shot, cones_with(:tilly, as_it_ran)), shot)
+  cones = cones_with(:tilly, as_it_is)
+  for (pick, is_same) in [(880, false), (150, true)] {
+    shot.stands[i].rest = pick
+    precedent.note_save(shot, cones)
+    expect precedent.is_same_shot(played(shot, cones)) == is_same
+  }
 }
 
 test "in the page, presses among reshapings of one cone or two make no new shot" with test_tabs {

@@ -59,26 +59,18 @@ pub fn Shot.place(self, thing: Thing) -> edit Place {
 // The car's heading, which runs clockwise.
 pub fn Shot.heading(self) -> F64 { F64(-@aim).to_radians() }
 
-pub fn Stand.wished_rest(self, cone: Cone) -> Eighths { @rest else eighths(cone.lowest_rest()) }
+// The rest that the shot asks for. A cone that has been reshaped may no longer have it.
+pub fn Stand.pick_or_lowest(self, cone: Cone) -> Eighths { @rest else eighths(cone.lowest_rest()) }
 
-pub fn Stand.starting_rest(self, cone: Cone) -> Eighths { eighths(@starting_tilt(cone)) }
-
-// With each cone's pick as the rest that it starts on.
-pub fn Shot.with_rests_picked(take self, cones: [Cone]) -> Shot {
-  for i, edit stand in @stands { stand.rest = stand.starting_rest(cones[i]) }
-
-  self
-}
-
-// The tilt of the resting mark that's nearest to the wished one, either way round. A tie goes to
-// the one nearer upright, and then to the right.
+// Where the cone does start: on the resting mark that's nearest to the one asked for, either way
+// round. A tie goes to the one nearer upright, and then to the right.
 pub fn Stand.starting_tilt(self, cone: Cone) -> F64 {
   claim is_resting_mark(cone, result)
 
-  wish = @wished_rest(cone)
+  asked_for = @pick_or_lowest(cone)
   nearest = cone.rests().min_by(mark => {
     rest = eighths(mark.tilt)
-    gap = (rest - wish).abs()
+    gap = (rest - asked_for).abs()
     (min(gap, 2 * half_turn - gap), rest.abs(), -rest)
   })
 
