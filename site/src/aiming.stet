@@ -10,6 +10,9 @@ const length_per_power = 33.0
 // The knob on its head, in the picture's units.
 pub const knob_radius = 34.0
 
+// The knob is small on a phone, so a press on bare ground this far from its edge still takes it.
+const knob_margin = 64.0
+
 pub data Arrow { car: Vector, heading: F64, power: Power, length: F64 }
 
 // An arrow that would leave the picture is cut short, so that its knob can be read and reached.
@@ -34,6 +37,10 @@ fn is_in_picture(knob: Vector) -> Bool {
 // Where the knob is in the picture.
 pub fn Arrow.knob(self) -> Vector {
   ground.to_picture(@car + Vector { x: @length }.turned(@heading))
+}
+
+pub fn Arrow.takes_press(self, point: Vector, is_on_thing: Bool) -> Bool {
+  (point - @knob()).length() <= knob_radius + if is_on_thing { 0.0 } else { knob_margin }
 }
 
 // The aim and the power once the knob has been dragged this far across the picture.

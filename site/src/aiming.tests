@@ -8,6 +8,13 @@ test "an arrow's knob is in the picture, and a touch that doesn't move it change
   expect arrow.dragged(Vector {}) == (aim, power)
 }
 
+test "the knob takes a press within 34 mm, or on bare ground within 98" {
+  arrow = Arrow(Shot.first(), Vector { x: 170.0, y: 600.0 })
+  (is_on_thing, reach) = each((true, 34.0), (false, 98.0))
+  expect arrow.takes_press(arrow.knob() + Vector { x: reach }, is_on_thing)
+  expect not arrow.takes_press(arrow.knob() + Vector { x: reach + 0.1 }, is_on_thing)
+}
+
 test "a knob that's dragged to where another arrow's is gives that aim and power" (
   aim: Aim,
   power: Power,

@@ -1,4 +1,4 @@
-// The cones that a new lot begins with.
+// The things in the lot, and how each cone begins.
 import ./design { Design }
 import ./vector { Vector }
 
@@ -12,6 +12,9 @@ pub table Member | title: Str | color: Literal | x: F64 | y: F64 {
   bumble         | "Bumble"   | "#9ad93a"      | 1170.0 | 685.0
   brick          | "Brick"    | "#f0483e"      | 440.0  | 190.0
 }
+
+pub type Thing = car | cone(Member)
+pub const things = Member.all.map(member => Thing.cone(member)) + [Thing.car]
 
 pub fn Member.parking_spot(self) -> Vector { Vector { x: @x, y: @y } }
 

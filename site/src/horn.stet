@@ -1,6 +1,6 @@
 // The car's horn, and the fright that it gives the cones. A fright is only drawn over the lot and
 // never moves anything in it, since a real hop would change how a run ends.
-import ./cast { Member }
+import ./cast { Member, Thing }
 import ./lot { Lot }
 import ./rocking { gravity }
 
@@ -30,13 +30,14 @@ spec fn is_in_earshot(lot: Lot, i: Int) -> Bool {
   (across * across + deep * deep).sqrt() <= 400.0
 }
 
-spec fn is_free_to_hop(horn: Horn, lot: Lot, i: Int) -> Bool {
+spec fn is_free_to_hop(horn: Horn, lot: Lot, held_in_set_up: [Thing], i: Int) -> Bool {
   not (horn.frights[i].hop_left > 0.0 or lot.poses[i].hop > 0.0 or lot.poses[i].climb > 0.0)
-    and (every _, hand in lot.hands { hand.holds != :cone(Member.all[i]) })
+    and (every _, hand in lot.hands { hand.holds() != :cone(Member.all[i]) })
+    and (every thing in held_in_set_up { thing != :cone(Member.all[i]) })
 }
 
 // It can only read the lot, and it's given neither the designs nor the shot.
-pub fn Horn.honk(edit self, lot: Lot) {
+pub fn Horn.honk(edit self, lot: Lot, held_in_set_up: [Thing] = []) {
   require lot.poses.size == 8
 
   // It startles every cone within 400 mm of the car, and does nothing to any other.
@@ -50,7 +51,7 @@ pub fn Horn.honk(edit self, lot: Lot) {
 
   // It starts a hop just where one can start, so honks never add up to a higher one.
   claim every i in 0..8 {
-    starts = is_in_earshot(lot, i) and is_free_to_hop(old self, lot, i)
+    starts = is_in_earshot(lot, i) and is_free_to_hop(old self, lot, held_in_set_up, i)
     identical(@frights[i].hop_left, if starts { hop_seconds } else { (old @frights)[i].hop_left })
   }
 
@@ -59,8 +60,9 @@ pub fn Horn.honk(edit self, lot: Lot) {
     pose = lot.poses[i]
     if (pose.spot - lot.car.spot).length() <= reach {
       is_in_air = pose.is_in_air() or @frights[i].hop_left > 0.0
+      is_held = lot.is_held(member) or held_in_set_up.has(:cone(member))
       @frights[i].startle_left = honk_seconds
-      if not is_in_air and not lot.is_held(member) { @frights[i].hop_left = hop_seconds }
+      if not is_in_air and not is_held { @frights[i].hop_left = hop_seconds }
     }
   }
 }

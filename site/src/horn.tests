@@ -82,6 +82,14 @@ test "a cone that's held, or that a hit has tossed, is startled but doesn't hop"
   expect pips_heights(lot).all(it => it == lot.pose(:pip).hop)
 }
 
+test "of the things that are held in a set-up, only the cone itself is kept down" {
+  (held, hops) = each<(List<Thing>, Bool)>(([:cone(:pip)], false), ([:car, :cone(:dot)], true))
+  var horn = Horn()
+  horn.honk(first_lot, held_in_set_up: held)
+  horn.advance(0.1)
+  expect horn.has_startled(:pip) and (horn.lift_cones(first_lot).pose(:pip).hop > 0.0) == hops
+}
+
 test "a hand on something else doesn't keep a cone down" {
   var lot = first_lot
   lot.press(1, lot.hand_at(first_cones, lot.pose(:dot).hub(first_cones[4])))

@@ -1,11 +1,9 @@
 // Where things stand when a shot is set up with the cones as they are now.
 import ./car
 import ./car { Car }
-import ./cast { Member }
+import ./cast { Member, Thing, things }
 import ./cone { Cone }
 import ./ground
-import ./hand
-import ./hand { Thing }
 import ./lot { Lot }
 import ./pose { Pose }
 import ./rocking { Rocking, is_resting_mark }
@@ -95,7 +93,7 @@ fn fit_in(cones: [Cone], take placed: List<Piece>, pieces: [Piece]) -> List<Piec
 
 // The car comes first, and then the cones from back to front, so their names decide nothing.
 fn arrange(shot: Shot, cones: [Cone]) -> List<Piece> {
-  pieces = hand.things
+  pieces = things
     .map(it => Piece(shot, cones, it))
     .sorted_by(it => (it.thing != :car, it.spot.y, it.spot.x))
 

@@ -1,5 +1,4 @@
 import ./design { Design }
-import ./hand { things }
 import ./helpers/samples { cones_with, first_cones }
 import ./recipes { Crowd }
 import ./shot { Stand }

@@ -1,10 +1,11 @@
 // Everything that moves in the parking lot. Its lists are in the order of `Member.all`.
 import ./bumps
 import ./car { Car }
-import ./cast { Member }
+import ./cast { Member, Thing, things }
 import ./cone { Cone }
 import ./ground
-import ./hand { Hand, Thing, slack, things }
+import ./hand { Grip, Hand }
+import ./holding { Stroke, take_hold }
 import ./pose { Pose }
 import ./rocking { Rocking, tick }
 import ./vector { Vector }
@@ -12,6 +13,9 @@ import ./vector { Vector }
 const poke_spin = 5.0
 const softest_bonk = 200.0
 const path_half_width = 105.0
+
+// A press this far outside a thing still counts as on it.
+const near_miss = 16.0
 
 // A hit that's still showing its burst. Its strength runs from 0 to 1, and its age is in seconds.
 pub data Bonk { key member: Member, spot: Vector, strength: F64, age: F64 = 0.0 }
@@ -55,7 +59,7 @@ pub fn Lot.is_still(self) -> Bool {
 }
 
 pub fn Lot.is_held(self, member: Member) -> Bool {
-  @hands.any((_, hand) => hand.holds == :cone(member))
+  @hands.any((_, hand) => hand.holds() == :cone(member))
 }
 
 // A cone that has been reshaped may not be able to rest where it was. Any other settles at once.
@@ -67,7 +71,7 @@ pub fn Lot.back_to_front(self) -> List<Thing> { things.sorted_by(thing => @spot(
 
 // The thing that's drawn at a point of the picture. Failing that, it's one that's very near.
 pub fn Lot.thing_at(self, cones: [Cone], point: Vector) -> Thing? {
-  for margin in [0.0, slack] {
+  for margin in [0.0, near_miss] {
     for thing in reverse @back_to_front() {
       if @depth_in(cones, thing, point) >= -margin { return thing }
     }
@@ -84,30 +88,26 @@ fn Lot.depth_in(self, cones: [Cone], thing: Thing, point: Vector) -> F64 {
 
 // The hand that a press at a point would put down. One on bare asphalt calls the car.
 pub fn Lot.hand_at(self, cones: [Cone], point: Vector) -> Hand {
-  (holds, grip) = match @thing_at(cones, point) {
-    some(:cone(member)) => (Thing.cone(member), @pose(member).to_cone(cones[Int(member)], point))
-    some(:car) => (Thing.car, point - ground.to_picture(@car.spot))
-    none => (Thing.car, Vector {})
+  grip: Grip = match @thing_at(cones, point) {
+    some(:cone(member)) => :cone(member, @pose(member).to_cone(cones[Int(member)], point))
+    some(:car) => :car(point - ground.to_picture(@car.spot))
+    none => :car(Vector {})
   }
 
-  Hand { holds, grip, start: point, at: point }
+  Hand { grip, stroke: Stroke(point) }
 }
 
-// A thing can only be held by one hand, so a second hand takes it from the first.
-pub fn Lot.press(edit self, id: Int, hand: Hand) {
-  @hands.retain((_, other) => other.holds != hand.holds)
-  @hands[id] = hand
-}
+pub fn Lot.press(edit self, id: Int, hand: Hand) { take_hold(edit @hands, id, hand) }
 
 pub fn Lot.move_hand(edit self, id: Int, point: Vector) {
-  if edit @hands.get(id) is some(hand) { hand.move_to(point) }
+  if edit @hands.get(id) is some(hand) { hand.stroke.move_to(point) }
 }
 
 // A tap pushes a cone away from the side that was touched.
 pub fn Lot.lift_hand(edit self, cones: [Cone], id: Int) {
   hand = @hands.swap_remove(id) else return
-  if not hand.has_moved and hand.holds is :cone(member) {
-    @poke(cones, member, to_right: hand.at.x <= @pose(member).spot.x)
+  if not hand.stroke.has_moved and hand.holds() is :cone(member) {
+    @poke(cones, member, to_right: hand.stroke.at.x <= @pose(member).spot.x)
   }
 }
 
@@ -164,9 +164,9 @@ fn Lot.push_things(edit self, cones: [Cone], seconds: F64) {
 
   if @steering != Vector {} { @car.drive(@steering, seconds) }
   for _, hand in @hands {
-    match hand.holds {
-      :car => hand.pull_car(edit @car, seconds)
-      :cone(member) => hand.pull_cone(cones[Int(member)], edit @poses[Int(member)])
+    match hand.grip {
+      :car(from_spot) => hand.pull_car(from_spot, edit @car, seconds)
+      :cone(member, from_hub) => hand.pull_cone(from_hub, cones[Int(member)], edit @pose(member))
     }
   }
 }

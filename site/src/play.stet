@@ -171,7 +171,7 @@ pub fn press(id: Int, point: Vector) {
 
   let_loose()
   @loose.press(id, @drawn_lot.hand_at(workshop.cones, point))
-  if @loose.hands.get(id)?.holds is some(:cone(member)) { workshop.choose(member) }
+  if @loose.hands.get(id)?.holds() is some(:cone(member)) { workshop.choose(member) }
 }
 
 pub fn move_hand(id: Int, point: Vector) {
@@ -212,7 +212,7 @@ pub fn honk() {
   // Every change to the shot, and every finished one to a design, is saved at once.
   claim never uses Storage
 
-  @horn.honk(@lot)
+  @horn.honk(@lot, held_in_set_up: setup.held_things)
   sound.beep()
 }
 

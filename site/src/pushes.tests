@@ -7,6 +7,7 @@ import ./design { Design }
 import ./editing { surprise }
 import ./ground
 import ./hand { Hand }
+import ./holding { Stroke }
 import ./lot { Lot }
 import ./pose { Pose }
 import ./recipes { Recipe }
@@ -164,8 +165,7 @@ fn Scene.push(edit self, push: Push, side: F64) {
   match push.by {
     :tap => {
       grip = Vector { x: -10.0 * side }
-      at = pose.hub(cone) + grip
-      @lot.hands[1] = Hand { holds: :cone(:pip), grip, start: at, at }
+      @lot.hands[1] = Hand { grip: :cone(:pip, grip), stroke: Stroke(pose.hub(cone) + grip) }
       @lot.lift_hand(@cones, 1)
     }
     :poke => @lot.poke(@cones, :pip, to_right: side > 0.0)

@@ -1,7 +1,6 @@
 import test_tabs { BrowserTab, css, open_tab, wait }
-import ./cast { first_design }
+import ./cast { first_design, things }
 import ./design { Design }
-import ./hand { things }
 import ./helpers/readers { hub, scene, verdicts }
 import ./helpers/samples { cones_with, first_cones, played }
 import ./helpers/steps { point_in_lot, skip_a_run, watch_to_end }

@@ -1,9 +1,9 @@
 // Generated cones of the sorts that players make. A generated Design alone has five unrelated
 // spokes, and hardly ever comes near a tie.
+import ./cast { things }
 import ./cone { Cone }
 import ./design { Design, least_grams, most_grams }
 import ./editing { surprise }
-import ./hand { things }
 import ./shot { Place, Power, Shot, aim_of }
 
 pub type Base = uneven | mirrored | round

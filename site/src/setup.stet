@@ -1,10 +1,10 @@
 // The shot that's being set up. Each change is saved at once.
 import storage
 import widgets/toasts
-import ./aiming { Arrow, knob_radius }
-import ./cast { Member }
-import ./ground
-import ./hand { Hand, Thing, slack, things }
+import ./aiming { Arrow }
+import ./carry { Carry }
+import ./cast { Member, Thing }
+import ./holding { take_hold }
 import ./layout { after_move, carried_spot, lay_out }
 import ./lot { Lot }
 import ./puzzles { Puzzle, shot_of }
@@ -19,8 +19,9 @@ pub live own_shot = @saved.value
 pub var puzzle: Puzzle? = none
 pub live shot = if @puzzle is some(puzzle) { shot_of(puzzle) } else { @own_shot }
 
-// The hands that are down, by the browser's id for each pointer. The shot only changes at a drop.
-var hands = Map<Int, Hand>()
+// The things that hands are holding, by pointer. The shot only changes when one is let go.
+var carries = Map<Int, Carry>()
+pub live held_things = @carries.values().map(it => it.holds())
 
 // The pointer that's holding the arrow's knob, where it pressed, and how the arrow was then.
 data Aiming { pointer: Int, start: Vector, arrow: Arrow }
@@ -31,11 +32,9 @@ pub live lot = with_things_carried(@laid_out)
 pub live arrow = Arrow(@shot, @lot.car.spot)
 
 fn with_things_carried(take lot: Lot) -> Lot {
-  lot.hands = @hands
-  for _, hand in @hands {
-    if hand.has_moved {
-      lot.spot(hand.holds) = carried_spot(@shot, workshop.cones, hand.holds, hand.goal())
-    }
+  for _, carry in @carries {
+    goal = carry.goal else continue
+    lot.spot(carry.holds()) = carried_spot(@shot, workshop.cones, carry.holds(), goal)
   }
 
   lot
@@ -61,12 +60,12 @@ pub fn pick_rest(member: Member, tilt: F64) {
 pub fn start_over() { @saved.set(Shot.first()) }
 
 fn put(thing: Thing, goal: Vector) {
-  carried = @hands.values().filter(it => it.has_moved).map(it => it.holds)
+  carried = @carries.values().filter(it => it.goal is not none).map(it => it.holds())
   moved = after_move(@shot, workshop.cones, thing, goal, carried)
   if moved == @shot { return }
-  @saved.change(it => {
-    for each_thing in things { it.place(each_thing) = moved.place(each_thing) }
-  })
+
+  // Saving all of `moved` could undo an aim, a power or a pick that another tab has just saved.
+  @saved.change(it => it.copy_places_from(moved))
 }
 
 pub fn nudge(thing: Thing, by: Vector) {
@@ -74,29 +73,25 @@ pub fn nudge(thing: Thing, by: Vector) {
   put(thing, @laid_out.spot(thing) + by)
 }
 
-// A thing can only be held by one hand, so a second hand takes it from the first.
 pub fn press(id: Int, point: Vector, pressed: Thing?) {
   if @puzzle is not none {
     if pressed is some(:cone(member)) { workshop.choose(member) }
     return
   }
 
-  // The knob is small on a phone, so it has more slack where that takes no press from a thing.
-  reach = knob_radius + if pressed is none { 4.0 * slack } else { 0.0 }
-  if (point - @arrow.knob()).length() <= reach {
+  if @arrow.takes_press(point, is_on_thing: pressed is not none) {
     @aiming = Aiming { pointer: id, start: point, arrow: @arrow }
     return
   }
 
-  holds = pressed else return
-  if holds is :cone(member) { workshop.choose(member) }
-  grip = point - ground.to_picture(@lot.spot(holds))
-  @hands.retain((_, other) => other.holds != holds)
-  @hands[id] = Hand { holds, grip, start: point, at: point }
+  thing = pressed else return
+  if thing is :cone(member) { workshop.choose(member) }
+  carry = Carry(thing, @lot.spot(thing), point)
+  take_hold(edit @carries, id, carry)
 }
 
 pub fn move_hand(id: Int, point: Vector) {
-  if edit @hands.get(id) is some(hand) { hand.carry_to(point) }
+  if edit @carries.get(id) is some(carry) { carry.follow(point) }
   if @aiming is some(held) and held.pointer == id {
     (aim, power) = held.arrow.dragged(point - held.start)
     if (aim, power) != (@shot.aim, @shot.power) {
@@ -106,17 +101,17 @@ pub fn move_hand(id: Int, point: Vector) {
 }
 
 pub fn lift_hand(id: Int) {
-  if @hands.get(id) is some(hand) and hand.has_moved { put(hand.holds, hand.goal()) }
+  if @carries.get(id) is some(carry) and carry.goal is some(goal) { put(carry.holds(), goal) }
   lose_hand(id)
 }
 
 // A thing that's never put down goes back to where it was.
 pub fn lose_hand(id: Int) {
-  _ = @hands.swap_remove(id)
+  _ = @carries.swap_remove(id)
   if @aiming?.pointer == id { @aiming = none }
 }
 
 pub fn let_go() {
-  @hands.clear()
+  @carries.clear()
   @aiming = none
 }

@@ -1,7 +1,7 @@
 // What's drawn over the lot while a shot is being set up.
 import ./aiming { knob_radius, tail }
+import ./cast { Thing, things }
 import ./ground
-import ./hand { Thing, things }
 import ./keys { key_direction }
 import ./layout { grid }
 import ./setup

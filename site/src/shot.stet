@@ -2,9 +2,8 @@
 // nothing of the designs, so reshaping a cone can't change it.
 import json { Json }
 import ./car { Car }
-import ./cast { Member }
+import ./cast { Member, Thing, things }
 import ./cone { Cone }
-import ./hand { Thing }
 import ./rocking { is_resting_mark }
 import ./vector { Vector }
 
@@ -54,6 +53,10 @@ pub fn Shot.place(self, thing: Thing) -> edit Place {
     :car => @car
     :cone(member) => @stands[Int(member)].place
   }
+}
+
+pub fn Shot.copy_places_from(edit self, other: Shot) {
+  for thing in things { @place(thing) = other.place(thing) }
 }
 
 // The car's heading, which runs clockwise.

@@ -51,6 +51,14 @@ test "the nearest rest is the first that's met by turning both ways at once" (
   panic("no rest was met")
 }
 
+test "copying a shot's places leaves the aim, the power and the picks" (shot: Shot, other: Shot) {
+  var after = shot
+  after.copy_places_from(other)
+  expect things.all(it => after.place(it) == other.place(it))
+  expect (after.aim, after.power) == (shot.aim, shot.power)
+  expect after.stands.map(it => it.rest) == shot.stands.map(it => it.rest)
+}
+
 test aim_of {
   0    => 0
   180  => 180
