@@ -1,10 +1,13 @@
 import widgets/shortcuts
 import widgets/toasts
 import widgets/tooltips
+import ./controls
+import ./honking
 import ./play
 import ./roster_view { Roster }
 import ./stage_view { ModeSwitch, Stage }
 import ./stars_view { DareList, PuzzleList }
+import ./steering
 import ./workshop
 import ./workshop_view { WorkshopView }
 
@@ -23,13 +26,13 @@ fn press_key(event: KeyEvent) {
   match @listener.press(event, commands) {
     some(:undo) => workshop.step_back()
     some(:redo) => workshop.step_forward()
-    some(:honk) => if not event.repeat { play.honk() }
-    none => play.hold_key(event)
+    some(:honk) => if not event.repeat { honking.honk(play.lot) }
+    none => controls.hold_key(event)
   }
 }
 
 view Page() {
-  <main on.keydown={press_key(event)} on.keyup={play.release_key(event.key)}>
+  <main on.keydown={press_key(event)} on.keyup={steering.release(event.key)}>
     <header id="top">
       <h1>"Cones That " <em>"Won’t"</em> " Stay Down"</h1>
       <ModeSwitch/>

@@ -1,4 +1,3 @@
-// The horn, as it's used in the page.
 import test_tabs { BrowserTab, css, open_tab, wait }
 import ./cast { Member, first_design }
 import ./helpers/openers { open_five_back, open_phone, open_set_up, open_still_lot }

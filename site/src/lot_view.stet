@@ -3,7 +3,9 @@ import ./car_view { CarView }
 import ./cast { Member }
 import ./cone { Cone }
 import ./cone_view { Face, Mood, RestingMarks, Shell, XRay, mood }
+import ./controls
 import ./ground
+import ./honking
 import ./horn { honk_seconds }
 import ./lot { Bonk, bonk_seconds }
 import ./play
@@ -26,10 +28,10 @@ pub view LotView(shows_weights: Bool) {
     viewBox="0 0 {ground.width} {ground.picture_height}"
     role={if play.phase == :setting_up { "group" } else { "img" }}
     aria-label="The parking lot"
-    on.pointerdown={if event.button == 0 { play.press(event.id, point_of(event)) }}
-    on.pointermove={play.move_hand(event.id, point_of(event))}
-    on.pointerup={play.lift_hand(event.id)}
-    on.pointercancel={play.lose_hand(event.id)}
+    on.pointerdown={if event.button == 0 { controls.point(event.id, :press(point_of(event))) }}
+    on.pointermove={controls.point(event.id, :move(point_of(event)))}
+    on.pointerup={controls.point(event.id, :lift)}
+    on.pointercancel={controls.point(event.id, :lose)}
   >
     <Scenery/>
     for member in Member.all { <Shadow member={member}/> }
@@ -44,12 +46,12 @@ pub view LotView(shows_weights: Bool) {
       <AimArrow/>
       if setup.puzzle is none { <Handles/> }
     }
-    if not play.horn.is_quiet() { <Beep/> }
+    if not honking.horn.is_quiet() { <Beep/> }
   </svg>
 }
 
 view Beep() {
-  live progress = 1.0 - play.horn.beep_left / honk_seconds
+  live progress = 1.0 - honking.horn.beep_left / honk_seconds
   live place = ground.to_picture(play.lot.car.spot) - Vector { y: 135.0 + 25.0 * @progress }
 
   <text class="beep" transform="translate({@place.svg()}) rotate(-8)">"Beep!"</text>
@@ -93,7 +95,7 @@ view Shadow(member: Member) {
 view ParkedCone(member: Member, shows_weight: Bool) {
   live cone = workshop.cones[Int(member)]
   live pose = play.drawn_lot.pose(member)
-  live feeling = if play.horn.has_startled(member) { Mood.startled } else { mood(@pose.rocking) }
+  live feeling = if honking.horn.has_startled(member) { Mood.startled } else { mood(@pose.rocking) }
 
   <g class="cone" data-cone={member.name} transform={placement(@cone, @pose)}>
     <Shell outline={@cone.outline} color={member.color}/>

@@ -5,6 +5,7 @@ import ./helpers/openers { open_five_back }
 import ./helpers/readers { car, hub, scene, tilt, verdicts }
 import ./helpers/samples { five_back_verdicts, steadier_dozy }
 import ./helpers/steps { point_in_lot, save_design, skip_a_run, watch_to_end }
+import ./vector { Vector }
 
 with test_tabs
 

@@ -1,6 +1,8 @@
 // The hollow knock of a plastic cone, and the car's horn.
 import browser
 import storage
+import ./cone { Cone }
+import ./lot { Lot }
 
 live muting = storage.slot("muted", false)
 pub live is_muted = @muting.value
@@ -24,8 +26,16 @@ fn speaker() -> AudioContext? {
   @audio
 }
 
+// A taller cone has a lower note.
+pub fn knock_for_new_bonks(lot: Lot, cones: [Cone]) {
+  for bonk in lot.bonks {
+    height = F64(cones[Int(bonk.member)].design.height)
+    if bonk.age == 0.0 { knock(48_000.0 / height, bonk.strength) }
+  }
+}
+
 // `loudness` runs from 0 to 1.
-pub fn knock(hertz: F64, loudness: F64) {
+fn knock(hertz: F64, loudness: F64) {
   context = speaker() else return
   now = context.current_time
   tone = OscillatorNode(context, type: :triangle)

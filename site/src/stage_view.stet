@@ -1,5 +1,7 @@
 // The lot, and the buttons under it.
 import icons { Icon }
+import ./honking
+import ./loose
 import ./lot_view { LotView }
 import ./play
 import ./report_view { ReportView }
@@ -43,10 +45,10 @@ view HonkButton() {
   <button
     aria-keyshortcuts="H"
     data-tip="Or press H"
-    on.click={play.honk()}
+    on.click={honking.honk(play.lot)}
     on.pointerup={
       @was_tapped = event.touch and 0.0 <= event.x <= event.width and 0.0 <= event.y <= event.height
-      if @was_tapped { play.honk() }
+      if @was_tapped { honking.honk(play.lot) }
     }
     on.touchend={
       if @was_tapped { event.prevent_default() }
@@ -58,7 +60,7 @@ view HonkButton() {
 }
 
 view FreePlayButtons() {
-  <button class="primary" on.click={play.shove_car()}>
+  <button class="primary" on.click={loose.shove_car()}>
     <Icon name={icons.car}/>
     "Shove the car"
   </button>
@@ -66,7 +68,7 @@ view FreePlayButtons() {
     "Or drag the car" <span class="wide-only">", or use the arrow keys"</span> ". "
     "Tap a cone, pull its top or carry its base."
   </p>
-  <button on.click={play.tidy_up()}>"Tidy up"</button>
+  <button on.click={loose.tidy_up()}>"Tidy up"</button>
 }
 
 view RunButtons() {

@@ -2,6 +2,7 @@
 import icons { Icon }
 import ./bench_view { BenchView }
 import ./cast { first_design }
+import ./controls
 import ./design { least_grams, most_grams }
 import ./hills_view { Hills }
 import ./play
@@ -15,7 +16,7 @@ pub view WorkshopView() {
     <Heading/>
     <div class="bench-frame">
       <BenchView/>
-      <button disabled={play.phase == :setting_up} on.click={play.poke(workshop.chosen)}>
+      <button disabled={play.phase == :setting_up} on.click={controls.poke(workshop.chosen)}>
         <Icon name={icons.pointer}/>"Poke"
       </button>
     </div>
