@@ -1,31 +1,25 @@
 // The cones as the player has made them. A change shows at once, but it's only saved, as one step
 // for Undo, when the gesture that makes it is finished.
-import json
 import storage
 import extra/undo
-import widgets/toasts
 import ./cast { Member, first_design }
 import ./cone { Cone }
 import ./dares { met_by_cone }
 import ./design { Design, Grams }
 import ./editing
 import ./editing { Part }
-import ./garage { Garage, salvage }
+import ./saved_cones
 import ./stars
 import ./vector { Vector }
 
-const garage_key = "cones"
-
-// The slot does the saving. It would read every design or none, so they're read from its text.
-live garage = storage.slot(garage_key, Garage())
-live other_tabs = storage.watch(garage_key, on.outside_change: follow_other_tab())
-var saved_text = read_text()
-live saved = salvage(@saved_text)
-
-// The designs as they were when the last gesture finished, in the order of `Member.all`.
-var finished = saved_designs()
+// The designs as they were when the last gesture finished. They're only for Undo, and for telling
+// whether a gesture has changed anything.
+var last_finished = saved_cones.designs()
 pub var history = undo.History<List<Design>>.new()
-pub var cones = @finished.map(design => Cone(design))
+
+// The cones as they are now, in the order of `Member.all`. These are the ones to show and to play
+// with. They're ahead of what's saved during a gesture, and when the browser can't save.
+pub var cones = @last_finished.map(design => Cone(design))
 
 // The cone that's on the bench.
 pub var chosen = Member.pip
@@ -36,39 +30,6 @@ pub var is_mirrored = true
 // A part that a pointer is holding, and how far its middle is from the pointer.
 pub data Drag { pointer: Int, part: Part, offset: Vector }
 pub var drag: Drag? = none
-
-fn read_text() -> Text { Storage.get(:local, garage_key) else json.encode(Garage()) }
-
-fn saved_designs() -> List<Design> { Member.all.map(member => @saved.garage.design(member)) }
-
-// If the slot can't read all of its text, it copies that aside and starts from an empty garage.
-fn save(member: Member) {
-  text = read_text()
-  (design, readable) = (@finished[Int(member)], salvage(text).garage)
-  @garage.change(it => {
-    it.fill_from(readable)
-    it.keep(member, design)
-  })
-
-  // If another tab has only just saved, this one still has to follow it.
-  if text == @saved_text { @saved_text = read_text() }
-}
-
-// Undo would erase what the other tab did, so the history goes too.
-fn follow_other_tab() {
-  if read_text() == @saved_text { return }
-  @saved_text = read_text()
-  @drag = none
-  @history.clear()
-  @finished = saved_designs()
-  @cones = @finished.map(design => Cone(design))
-}
-
-task report_lost_cones {
-  restart on @saved.lost
-
-  if @saved.notice() is some(notice) { toasts.show(notice, kind: :warning, duration: 0s) }
-}
 
 pub fn choose(member: Member) {
   if member != @chosen { finish() }
@@ -82,10 +43,10 @@ fn preview(design: Design) {
 pub fn finish() {
   @drag = none
   (index, design) = (Int(@chosen), @cone.design)
-  if design == @finished[index] { return }
-  @history.record(@finished)
-  @finished[index] = design
-  save(@chosen)
+  if design == @last_finished[index] { return }
+  @history.record(@last_finished)
+  @last_finished[index] = design
+  saved_cones.save(@chosen, design)
   stars.award_dares(met_by_cone(@chosen, @cone))
 }
 
@@ -135,17 +96,32 @@ pub fn surprise() {
 
 pub fn step_back() {
   finish()
-  if @history.undo(edit @finished) { show_step() }
+  if @history.undo(edit @last_finished) { show_step() }
 }
 
 pub fn step_forward() {
   finish()
-  if @history.redo(edit @finished) { show_step() }
+  if @history.redo(edit @last_finished) { show_step() }
 }
 
 // A step changes one cone, which goes on the bench so that the player sees what happened.
 fn show_step() {
-  @chosen = Member.all.first_where(it => @cones[Int(it)].design != @finished[Int(it)]) else return
-  preview(@finished[Int(@chosen)])
-  save(@chosen)
+  changed = Member.all.first_where(it => @cones[Int(it)].design != @last_finished[Int(it)])
+  @chosen = changed else return
+  design = @last_finished[Int(@chosen)]
+  preview(design)
+  saved_cones.save(@chosen, design)
+}
+
+// Nothing reads this, but declaring it is what makes the page listen. A slot's own way to listen
+// would miss a text that can only be partly read.
+live other_tabs = storage.watch(saved_cones.storage_key, on.outside_change: take_other_tabs_cones())
+
+// Undo would erase what the other tab did, so the history goes too.
+fn take_other_tabs_cones() {
+  if not saved_cones.catch_up() { return }
+  @drag = none
+  @history.clear()
+  @last_finished = saved_cones.designs()
+  @cones = @last_finished.map(design => Cone(design))
 }
