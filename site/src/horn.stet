@@ -32,7 +32,9 @@ spec fn is_in_earshot(lot: Lot, i: Int) -> Bool {
 
 spec fn is_free_to_hop(horn: Horn, lot: Lot, held_in_set_up: [Thing], i: Int) -> Bool {
   not (horn.frights[i].hop_left > 0.0 or lot.poses[i].hop > 0.0 or lot.poses[i].climb > 0.0)
-    and (every _, hand in lot.hands { hand.holds() != :cone(Member.all[i]) })
+    and (every _, hand in lot.hands {
+      if hand.grip is :cone(member, _) { member != Member.all[i] }
+    })
     and (every thing in held_in_set_up { thing != :cone(Member.all[i]) })
 }
 
