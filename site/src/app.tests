@@ -1,5 +1,7 @@
 import test_tabs { becomes_true, css, open_tab, wait }
-import ./helpers/readers { hub, tilt }
+import ./cast { Member }
+import ./helpers/readers { hub, standing_out, tilt, verdicts }
+import ./helpers/steps { drag_on_bench, skip_a_run }
 
 with test_tabs
 
@@ -14,6 +16,19 @@ test "the cones wobble as the page opens, and each settles in its own way" {
 
   // Pip's spot is 232 + 0.6 × 685 down the picture, and its base is 60 deep.
   expect hub(tab, "pip").y == 583.0
+}
+
+test "the example in README.md goes as it says" {
+  set_time_limit(120s)
+  tab = open_tab("/")
+  tab.click("Set up a shot")
+  skip_a_run(tab)
+  expect verdicts(tab)[Int(Member.dozy)] == "Knocked down"
+  tab.click("Dozy")
+  drag_on_bench(tab, (0.0, 9.0), (0.0, 60.0))
+  skip_a_run(tab)
+  expect verdicts(tab)[Int(Member.dozy)] == "Got back up"
+  expect standing_out(tab) == ["Dozy", "Was “Knocked down”"]
 }
 
 test "on a phone, the page fits, and the lot stays in sight above the bench" {
