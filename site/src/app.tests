@@ -1,4 +1,4 @@
-import test_tabs { becomes_true, css, open_tab, wait }
+import test_tabs { css, open_tab, wait }
 import ./cast { Member }
 import ./helpers/readers { hub, standing_out, tilt, verdicts }
 import ./helpers/steps { drag_on_bench, skip_a_run }

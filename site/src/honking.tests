@@ -1,4 +1,4 @@
-import test_tabs { BrowserTab, css, open_tab, wait }
+import test_tabs { BrowserTab, css, wait }
 import ./cast { Member, first_design }
 import ./helpers/openers { open_five_back, open_phone, open_set_up, open_still_lot }
 import ./helpers/readers { car, hub, numbers, place, scene, tilt, verdicts }

@@ -2,7 +2,7 @@
 import json { Json }
 import ./cast { Member }
 import ./run { Run }
-import ./shot { Aim, Eighths, Place, Power, Shot, Stand }
+import ./shot { Aim, Place, Power, Shot }
 import ./verdict { Verdict }
 
 pub table Puzzle | title: Str {

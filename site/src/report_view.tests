@@ -1,4 +1,4 @@
-import test_tabs { BrowserTab, css, open_tab, wait }
+import test_tabs { css, wait }
 import ./helpers/openers { open_five_back }
 import ./helpers/readers { is_labeled, numbers, scene, standing_out, verdicts }
 import ./helpers/samples { five_back_verdicts, steadier_dozy }

@@ -2,7 +2,7 @@ import ./cast { first_design }
 import ./design { Design }
 import ./helpers/samples { cones_with, first_cones, played }
 import ./recipes { Crowd, Recipe }
-import ./shot { Place, eighths }
+import ./shot { Place }
 
 const five_back = Shot { ..Shot.first(), aim: 5 }
 

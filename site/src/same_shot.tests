@@ -1,4 +1,3 @@
-// Which picks of a rest make a new shot, as the result shows it.
 import test_tabs { BrowserTab, css, open_tab, wait }
 import ./cast { Member, first_design }
 import ./design { Design }

@@ -1,4 +1,4 @@
-import test_tabs { BrowserTab, css, open_tab, wait }
+import test_tabs { css, open_tab, wait }
 import ./helpers/openers { open_five_back }
 import ./helpers/readers { aim_and_power, notices }
 

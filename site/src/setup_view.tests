@@ -1,4 +1,4 @@
-import test_tabs { BrowserTab, css, open_tab, wait }
+import test_tabs { BrowserTab, css, wait }
 import ./design { Design }
 import ./helpers/openers { open_set_up }
 import ./helpers/readers {
